@@ -1,0 +1,26 @@
+// The control bytes that authors put in their text.
+
+// In a string, "{Code.line}" gives the byte. The tag is a way to type it, for `expand_tags`.
+pub table Code | byte: Ascii | tag: Str {
+  line         | 0x03        | "[line]"
+  paragraph    | 0x04        | "[para]"
+}
+
+pub Code is Shown {
+  fn text(self) -> Text { Text.of([@byte]) }
+}
+
+// What a byte of input means.
+pub type Meaning = text | space | newline | code(Code)
+
+pub const meanings: [Meaning; 256] = meaning_table()
+
+fn meaning_table() -> [Meaning; 256] {
+  var by_byte = [Meaning.text; 256]
+  for byte in " \t\r".bytes { by_byte[byte] = :space }
+  by_byte['\n'] = :newline
+  for code in Code.all { by_byte[code.byte] = :code(code) }
+  by_byte
+}
+
+expect Code.all.all(code => meanings[code.byte] == :code(code))

@@ -1,0 +1,23 @@
+// The holding buffer, where prose stays until later words can no longer change it.
+
+import ./prose { Prose }
+
+// A position counts bytes from the start of the stream, so it stays valid when earlier text leaves.
+pub type Draft {
+  text: Text = "",
+  start: Size = 0,  // The position of `text`.
+}
+
+pub fn Draft.new() -> Draft { Draft {} }
+
+pub fn Draft.end(self) -> Size { @start + @text.size }
+
+pub fn Draft.add(edit self, text: Str) { @text.add(text) }
+
+// Moves the prose before a position to the end of `out`.
+pub fn Draft.release(edit self, position: Size, edit out: Prose) {
+  size = position - @start
+  out.text.add(@text[..size])
+  @text.replace_range(0, size, "")
+  @start = position
+}

@@ -1,0 +1,32 @@
+import smoother { Prose, Smoother, expand_tags }
+
+pub fn shown(prose: Prose) -> Text { prose.text }
+
+// Pushes text that's written with tags, and returns what comes out at once.
+pub fn say(edit filter: Smoother, typed: Str) -> Text {
+  var out = Prose {}
+  filter.push(expand_tags(typed), edit out)
+  shown(out)
+}
+
+pub fn finish(edit filter: Smoother) -> Text {
+  var out = Prose {}
+  filter.finish(edit out)
+  shown(out)
+}
+
+// Smooths a whole passage, and checks that it comes out the same a character at a time.
+pub fn passage(edit filter: Smoother, text: Str) -> Prose {
+  var whole = Prose {}, pieces = Prose {}
+  filter.push(text, edit whole)
+  filter.finish(edit whole)
+  for char in text.chars { filter.push("{char}", edit pieces) }
+  filter.finish(edit pieces)
+  expect pieces == whole
+  whole
+}
+
+pub fn smooth(typed: Str) -> Text {
+  var filter = Smoother.new()
+  shown(passage(edit filter, expand_tags(typed)))
+}
