@@ -14,6 +14,8 @@ pub fn Draft.end(self) -> Size { @start + @text.size }
 
 pub fn Draft.add(edit self, text: Str) { @text.add(text) }
 
+pub fn Draft.add_char(edit self, char: Char) { @text.push_char(char) }
+
 // Moves the prose before a position to the end of `out`.
 pub fn Draft.release(edit self, position: Size, edit out: Prose) {
   size = position - @start

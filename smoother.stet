@@ -3,10 +3,12 @@
 
 pub module
 
+import unicode
 import ./codes
 import ./draft { Draft }
 import ./gaps { Gap }
 import ./prose
+import ./words
 
 pub type Code = codes.Code
 pub type Prose = prose.Prose
@@ -23,6 +25,7 @@ pub type Smoother {
   draft: Draft = Draft.new(),
   has_text: Bool = false,  // Whether this passage has anything visible yet.
   gap: Gap = :nothing,
+  wants_capital: Bool = false,
 }
 
 pub fn Smoother.new() -> Smoother { Smoother {} }
@@ -53,12 +56,14 @@ pub fn Smoother.push(edit self, fragment: Str, edit out: Prose) {
 pub fn Smoother.finish(edit self, edit out: Prose) {
   if @has_text { @draft.add(@gap.text) }
   @has_text = false
+  @wants_capital = false
   @gap = :nothing
   @draft.release(@draft.end(), edit out)
 }
 
 fn Smoother.obey(edit self, code: Code) {
   match code {
+    :sentence => @wants_capital = true
     :line => @request_gap(:line)
     :paragraph => @request_gap(:paragraph)
   }
@@ -71,7 +76,17 @@ fn Smoother.write_run(edit self, run: Str) {
   if @has_text { @draft.add(@gap.text) }
   @has_text = true
   @gap = :nothing
-  @draft.add(run)
+  if @wants_capital { @write_capitalized(run) } else { @draft.add(run) }
+}
+
+fn Smoother.write_capitalized(edit self, text: Str) {
+  start = words.start(text)
+  @draft.add(text[..start])
+  var rest = text[start..]
+  first = rest.next_char() else return
+  @draft.add_char(unicode.title_char(first))
+  @draft.add(rest)
+  @wants_capital = false
 }
 
 // Returns the end of the visible text that begins at `start`.

@@ -1,0 +1,25 @@
+import smoother { Smoother }
+import ./helpers { finish, say, smooth }
+
+test "a sentence start capitalizes the next word, and only that" {
+  expect smooth("[cap]the troll snores. [cap][cap]you wait.") == "The troll snores. You wait."
+  expect smooth("one[cap][para]two") == "one\n\nTwo"
+  expect smooth("[cap]McCoy") == "McCoy"
+}
+
+test "it looks past punctuation, but not past a number" {
+  expect smooth("[cap]“…'tis late") == "“…'Tis late"
+  expect smooth("[cap]( hush )") == "( Hush )"
+  expect smooth("[cap]3 coins") == "3 coins"
+}
+
+test "it knows other alphabets, and capitals whose size differs" {
+  expect smooth("[cap]élan [cap]ωμέγα [cap]ǆep [cap]ɐx [cap]門a") == "Élan Ωμέγα ǅep Ɐx 門a"
+}
+
+test "it holds nothing back, and doesn't outlast its passage" {
+  var filter = Smoother.new()
+  expect say(edit filter, "[cap]o[cap]") == "O"
+  expect finish(edit filter) == ""
+  expect say(edit filter, "quiet") == "quiet"
+}
