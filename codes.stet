@@ -1,10 +1,18 @@
 // The control bytes that authors put in their text.
 
 // In a string, "{Code.line}" gives the byte. The tag is a way to type it, for `expand_tags`.
-pub table Code | byte: Ascii | tag: Str {
-  sentence     | 0x02        | "[cap]"
-  line         | 0x03        | "[line]"
-  paragraph    | 0x04        | "[para]"
+pub table Code  | byte: Ascii | tag: Str {
+  sentence      | 0x02        | "[cap]"
+  line          | 0x03        | "[line]"
+  paragraph     | 0x04        | "[para]"
+  italic        | 0x10        | "[i]"
+  end_italic    | 0x11        | "[/i]"
+  bold          | 0x12        | "[b]"
+  end_bold      | 0x13        | "[/b]"
+  underline     | 0x14        | "[u]"
+  end_underline | 0x15        | "[/u]"
+  fixed         | 0x16        | "[f]"
+  end_fixed     | 0x17        | "[/f]"
 }
 
 pub Code is Shown {

@@ -1,11 +1,12 @@
 // The holding buffer, where prose stays until later words can no longer change it.
 
-import ./prose { Prose }
+import ./prose { Edge, Mark, Prose, Style }
 
 // A position counts bytes from the start of the stream, so it stays valid when earlier text leaves.
 pub type Draft {
   text: Text = "",
-  start: Size = 0,  // The position of `text`.
+  marks: List<Mark> = [],  // Here each `at` is a position.
+  start: Size = 0,         // The position of `text`.
 }
 
 pub fn Draft.new() -> Draft { Draft {} }
@@ -16,8 +17,18 @@ pub fn Draft.add(edit self, text: Str) { @text.add(text) }
 
 pub fn Draft.add_char(edit self, char: Char) { @text.push_char(char) }
 
+pub fn Draft.mark(edit self, edge: Edge, style: Style) {
+  @marks.push(Mark { at: @end(), edge, style })
+}
+
 // Moves the prose before a position to the end of `out`.
 pub fn Draft.release(edit self, position: Size, edit out: Prose) {
+  count = @marks.partition_point(mark => mark.at <= position)
+  for mark in @marks[..count] {
+    out.marks.push(Mark { ..mark, at: out.text.size + mark.at - @start })
+  }
+
+  @marks.remove_range(0, count)
   size = position - @start
   out.text.add(@text[..size])
   @text.replace_range(0, size, "")

@@ -8,10 +8,14 @@ import ./codes
 import ./draft { Draft }
 import ./gaps { Gap }
 import ./prose
+import ./styles { Styles }
 import ./words
 
 pub type Code = codes.Code
 pub type Prose = prose.Prose
+pub type Mark = prose.Mark
+pub type Edge = prose.Edge
+pub type Style = prose.Style
 
 // Replaces each tag, such as [para], with its control byte, and leaves other brackets alone. A tag
 // has to be whole, so use this on what an author typed, before it's cut into fragments.
@@ -26,6 +30,7 @@ pub type Smoother {
   has_text: Bool = false,  // Whether this passage has anything visible yet.
   gap: Gap = :nothing,
   wants_capital: Bool = false,
+  styles: Styles = Styles.new(),
 }
 
 pub fn Smoother.new() -> Smoother { Smoother {} }
@@ -54,6 +59,7 @@ pub fn Smoother.push(edit self, fragment: Str, edit out: Prose) {
 // Ends the passage, and adds the rest of it to `out`, with the break that was requested last. Call
 // it before you wait for the player. The next fragment starts a new passage.
 pub fn Smoother.finish(edit self, edit out: Prose) {
+  @styles.finish(edit @draft)
   if @has_text { @draft.add(@gap.text) }
   @has_text = false
   @wants_capital = false
@@ -66,6 +72,14 @@ fn Smoother.obey(edit self, code: Code) {
     :sentence => @wants_capital = true
     :line => @request_gap(:line)
     :paragraph => @request_gap(:paragraph)
+    :italic => @styles.turn_on(:italic)
+    :end_italic => @styles.turn_off(:italic, edit @draft)
+    :bold => @styles.turn_on(:bold)
+    :end_bold => @styles.turn_off(:bold, edit @draft)
+    :underline => @styles.turn_on(:underline)
+    :end_underline => @styles.turn_off(:underline, edit @draft)
+    :fixed => @styles.turn_on(:fixed)
+    :end_fixed => @styles.turn_off(:fixed, edit @draft)
   }
 }
 
@@ -76,6 +90,7 @@ fn Smoother.write_run(edit self, run: Str) {
   if @has_text { @draft.add(@gap.text) }
   @has_text = true
   @gap = :nothing
+  @styles.begin(edit @draft)
   if @wants_capital { @write_capitalized(run) } else { @draft.add(run) }
 }
 

@@ -1,6 +1,8 @@
 import smoother { Prose, Smoother, expand_tags }
 
-pub fn shown(prose: Prose) -> Text { prose.text }
+pub fn shown(prose: Prose) -> Text {
+  prose.render(mark => "<{if mark.edge is :end { "/" } else { "" }}{mark.style.name}>")
+}
 
 // Pushes text that's written with tags, and returns what comes out at once.
 pub fn say(edit filter: Smoother, typed: Str) -> Text {

@@ -1,0 +1,56 @@
+// Turns style requests into marks. A style begins only when visible text arrives, and ends right
+// after the last that did, so no span is empty, or begins or ends with a break.
+
+import ./draft { Draft }
+import ./prose { Style }
+
+const style_count = 4
+
+expect style_count == Style.all.size
+
+// Styles in the order that they were turned on, none of them twice.
+pub type Stack { slots: [Style; style_count] = [Style.italic; style_count], size: Size = 0 }
+
+fn Stack.items(self) -> [Style] { @slots[..@size] }
+
+pub type Styles {
+  // Rules don't know about each other, so a style that's turned on twice takes two ends.
+  depths: [Size; style_count] = [0; style_count],
+  pub readonly wanted: Stack = Stack {},
+  begun: Size = 0,  // How many of the first styles in `wanted` have their begin mark.
+}
+
+pub fn Styles.new() -> Styles { Styles {} }
+
+pub fn Styles.turn_on(edit self, style: Style) {
+  @depths[Int(style)] += 1
+  if @depths[Int(style)] > 1 { return }
+  @wanted.slots[@wanted.size] = style
+  @wanted.size += 1
+}
+
+// To keep the marks nested, styles that began inside this one end too, and begin again later.
+pub fn Styles.turn_off(edit self, style: Style, edit draft: Draft) {
+  level = @wanted.items().find(style) else return
+  @depths[Int(style)] -= 1
+  if @depths[Int(style)] > 0 { return }
+  @end_from(level, edit draft)
+  for above in level + 1..@wanted.size { @wanted.slots[above - 1] = @wanted.slots[above] }
+  @wanted.size -= 1
+}
+
+// Call this just before visible text is written.
+pub fn Styles.begin(edit self, edit draft: Draft) {
+  for level in @begun..@wanted.size { draft.mark(:begin, @wanted.slots[level]) }
+  @begun = @wanted.size
+}
+
+pub fn Styles.finish(edit self, edit draft: Draft) {
+  @end_from(0, edit draft)
+  self = Styles {}
+}
+
+fn Styles.end_from(edit self, lowest: Size, edit draft: Draft) {
+  for level in reverse lowest..@begun { draft.mark(:end, @wanted.slots[level]) }
+  @begun = min(@begun, lowest)
+}
