@@ -13,6 +13,10 @@ pub table Code  | byte: Ascii | tag: Str {
   end_underline | 0x15        | "[/u]"
   fixed         | 0x16        | "[f]"
   end_fixed     | 0x17        | "[/f]"
+  list          | 0x1c        | "[list]"
+  choice        | 0x1d        | "[choice]"
+  item          | 0x1e        | "[item]"
+  end_list      | 0x1f        | "[end]"
 }
 
 pub Code is Shown {

@@ -11,6 +11,8 @@ pub type Draft {
 
 pub fn Draft.new() -> Draft { Draft {} }
 
+pub fn Draft.size(self) -> Size { @text.size }
+
 pub fn Draft.end(self) -> Size { @start + @text.size }
 
 pub fn Draft.add(edit self, text: Str) { @text.add(text) }
@@ -19,6 +21,16 @@ pub fn Draft.add_char(edit self, char: Char) { @text.push_char(char) }
 
 pub fn Draft.mark(edit self, edge: Edge, style: Style) {
   @marks.push(Mark { at: @end(), edge, style })
+}
+
+// Replaces an ASCII character that was written as a placeholder, and moves the marks after it.
+pub fn Draft.replace_byte(edit self, position: Size, text: Str) {
+  at = position - @start
+  @text.replace_range(at, at + 1, text)
+  for index in reverse 0..@marks.size {
+    if @marks[index].at <= position { break }
+    @marks[index].at += text.size - 1
+  }
 }
 
 // Moves the prose before a position to the end of `out`.

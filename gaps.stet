@@ -3,10 +3,11 @@
 
 pub table Gap | strength: Int | text: Str {
   nothing     | 0             | ""
-  space       | 1             | " "
-  line        | 2             | "\n"
-  newline     | 2             | "\n"  // One typed newline, which a second turns into a paragraph break.
-  paragraph   | 3             | "\n\n"
+  loose       | 1             | ""  // A space from inside a list's end. It's printed only if `before` says so.
+  space       | 2             | " "
+  line        | 3             | "\n"
+  newline     | 3             | "\n"  // One typed newline, which a second turns into a paragraph break.
+  paragraph   | 4             | "\n\n"
 }
 
 // Returns the state that follows this one when `request` arrives.
@@ -19,6 +20,22 @@ pub fn Gap.merge(self, request: Gap) -> Gap {
 
   if self is :newline and request is :newline { return :paragraph }
   if Int(request) > Int(self) { request } else { self }
+}
+
+// Returns the state after a list's end. Its last item couldn't know that it was the last, so a
+// space after it mustn't push away a full stop.
+pub fn Gap.loosened(self) -> Gap {
+  if self is :space { :loose } else { self }
+}
+
+// Returns the gap to print before some visible text.
+pub fn Gap.before(self, text: Str) -> Gap {
+  claim self is :loose or result == self
+
+  if self is not :loose { return self }
+  var rest = text
+  is_closing = rest.next_char() is some('.' | ',' | ';' | ':' | '!' | '?' | ')' | ']' | '”' | '…')
+  if is_closing { :nothing } else { :space }
 }
 
 // The order in which a story's rules ask for their breaks makes no difference.

@@ -1,4 +1,4 @@
-import smoother { Prose, Smoother, expand_tags }
+import smoother { Options, Prose, Smoother, expand_tags }
 
 pub fn shown(prose: Prose) -> Text {
   prose.render(mark => "<{if mark.edge is :end { "/" } else { "" }}{mark.style.name}>")
@@ -28,7 +28,7 @@ pub fn passage(edit filter: Smoother, text: Str) -> Prose {
   whole
 }
 
-pub fn smooth(typed: Str) -> Text {
-  var filter = Smoother.new()
+pub fn smooth(typed: Str, options: Options = Options {}) -> Text {
+  var filter = Smoother.new(options)
   shown(passage(edit filter, expand_tags(typed)))
 }
