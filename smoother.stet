@@ -51,7 +51,7 @@ pub type Smoother {
   lists: Lists,
 }
 
-pub fn Smoother.new(take options: Options = Options {}) -> Smoother {
+pub fn Smoother.new(options: Options = Options {}) -> Smoother {
   Smoother { hold_limit: options.hold_limit, lists: Lists.new(options.serial_comma) }
 }
 

@@ -1,4 +1,5 @@
-// What counts as a word.
+// What counts as a word. It begins with a letter or a digit, and goes on through those, accents,
+// hyphens, apostrophes and invisible characters such as the soft hyphen.
 
 import unicode
 
@@ -9,6 +10,36 @@ pub fn start(text: Str) -> Size {
   }
 
   text.size
+}
+
+// Given text that carries on a word, returns the position where the word ends.
+pub fn end(text: Str) -> Size {
+  for (at, char) in unicode.char_indices(text) {
+    if not continues_word(char) { return at }
+  }
+
+  text.size
+}
+
+pub fn is_word(text: Str) -> Bool {
+  not text.is_empty() and start(text) == 0 and end(text) == text.size
+}
+
+// Returns the same text for all the ways of typing a word, in any case.
+pub fn key(word: Str) -> Text {
+  var plain = ""
+  for char in word.chars {
+    if unicode.is_default_ignorable(char) { continue }
+    plain.push_char(if char == '’' { '\'' } else { char })
+  }
+
+  unicode.name_key(plain)
+}
+
+fn continues_word(char: Char) -> Bool {
+  if is_letter_or_digit(char) or char is '-' | '\'' | '’' { return true }
+  if Int(char) < 128 { return false }
+  unicode.category(char) is :nonspacing_mark | :spacing_mark or unicode.is_default_ignorable(char)
 }
 
 fn is_letter_or_digit(char: Char) -> Bool {

@@ -1,0 +1,61 @@
+test "an entry matches its word in any case, and before a hyphen or an apostrophe" {
+  list = Exceptions.new(an: ["Herb"])
+  expect list.find(each("herb", "HERB", "herb-garden", "herb's", "herb’s")) == :an
+  expect list.find(each("", "her", "herbal", "herbé", "sherb")) is none
+}
+
+test "the longest match wins, and a whole word beats a prefix" {
+  list = Exceptions.new(a: ["herbert*", "herb"], an: ["herb*"])
+  expect list.find("herbal") == :an and list.find("Herberts") == :a and list.find("herb") == :a
+}
+
+test "it doesn't matter how a word was typed" {
+  list = Exceptions.new(a: ["Éowyn"], an: ["m’baku"])
+  expect list.find(each("éowyn", "E\u{301}OWYN", "Éo\u{ad}wyn")) == :a
+  expect list.find("M'Baku") == :an and list.find("Eowyn") is none
+}
+
+test "an entry that could never match is refused" {
+  entry = each("", "*", "two words", "a*b", "'tis", "x**")
+  expect Exceptions.new(a: [entry]) fails :not_a_word(_)
+}
+
+test "an entry may be repeated, but not contradicted" {
+  expect Exceptions.new(a: ["ewe", "EWE"]).find("ewe") == :a
+  expect Exceptions.new(a: ["ewe"], an: ["EWE"]) fails :conflict("EWE")
+}
+
+// With so few symbols, generated words often share their beginnings.
+table Symbol | text: Str {
+  x          | "x"
+  y          | "y"
+  hyphen     | "-"
+}
+
+type Spelling = List<Symbol> where it.size <= 4
+
+fn spelled(symbols: [Symbol]) -> Text { "x" + symbols.map(symbol => symbol.text).join("") }
+
+test "the table agrees with a search of the list" (
+  entries: List<(Spelling, Bool, Article)>,
+  sought: Spelling,
+) {
+  var listed = Map<Text, Article>()
+  for (symbols, is_prefix, article) in entries {
+    listed[spelled(symbols) + if is_prefix { "*" } else { "" }] = article
+  }
+
+  word = spelled(sought)
+  var expected: Article? = none
+  for size in 1..=word.size {
+    expected = listed.get("{word[..size]}*") else expected
+    if size == word.size or word[size] == '-' { expected = listed.get(word[..size]) else expected }
+  }
+
+  var a = List<Str>(), an = List<Str>()
+  for entry, article in listed {
+    if article is :a { a.push(entry) } else { an.push(entry) }
+  }
+
+  expect Exceptions.new(a, an).find(word) == expected
+}
