@@ -1,0 +1,82 @@
+// Chooses between "a" and "an". That depends on a word's first sound, which its spelling only hints
+// at, so the author's exceptions come first.
+
+import unicode
+import ./exceptions { Article, Exceptions }
+
+pub fn article_for(word: Str, authors: Exceptions) -> Article {
+  claim if authors.find(word) is some(listed) { result == listed }
+
+  authors.find(word) else usual_article(word)
+}
+
+// Words whose first letter is misleading, and then the words that those entries would get wrong.
+const takes_a = """
+  eu* ewe* once one oneness ones oneself onesie* onetime ouija
+  ubi* ufo* uga* uke* ukr* uku* uly* unani* unary uni* unidim* unidir* unimod*
+  ura* ure* uri* uro* uru* usa* use* usi* usu* uta* ute* uti* uto* uvu*
+  ui uk url us usb uss ussr uv
+  """
+
+const takes_an = """
+  heir* honest* honor* honour* hors hour* nth xbox xmas yc* yg* yp* yt* yv*
+  euler* unid* unig* unill* unim* unin* unir* uniss*
+  """
+
+const irregular = irregular_words()
+
+fn irregular_words() -> Exceptions {
+  Exceptions.new(takes_a.words().list(), takes_an.words().list()) catch e { panic("{e}") }
+}
+
+const digits = ascii_set("0123456789")
+const vowels = ascii_set("aeiouAEIOU")
+const capital_consonants = ascii_set("BCDFGHJKLMNPQRSTVWXZ")
+
+// The letters whose names begin with a vowel, as "eff" does.
+const vowel_names = ascii_set("aefhilmnorsxAEFHILMNORSX")
+
+fn usual_article(word: Str) -> Article {
+  first = word.get(0) else return :a
+  if irregular.find(word) is some(article) { return article }
+  has_vowel_sound = if first >= 128 {
+    is_accented_vowel(word.first_chars(1))
+  } else if first.is_digit() {
+    is_vowel_number(word[..word.bytes.skip(0, digits)])
+  } else if is_spelled_out(word) {
+    vowel_names.has(first)
+  } else {
+    vowels.has(first)
+  }
+
+  if has_vowel_sound { :an } else { :a }
+}
+
+fn is_accented_vowel(letter: Str) -> Bool {
+  vowels.has(unicode.nfd(letter)[0]) or "æÆœŒøØı".contains(letter)
+}
+
+// Eight, eighty, eleven thousand, eighteen hundred and so on.
+fn is_vowel_number(number: Str) -> Bool {
+  is_read_as_pair = number.size % 3 == 2 or number.size == 4
+  number.starts_with("8") or (is_read_as_pair and number[..2] is "11" | "18")
+}
+
+// Whether a word begins with the name of a letter, as x-ray, M16 and FBI do. Capitals aren't
+// enough, since stories shout: SWORD begins as an English word can, so it's read as one.
+fn is_spelled_out(word: Str) -> Bool {
+  second = word.get(1) else return true
+  if second is '-' | '0'..='9' { return true }
+  capital_consonants.has(word[0])
+    and capital_consonants.has(second)
+    and not can_begin_word(word[0], second)
+}
+
+table can_begin_word(first: u8, second: u8) -> Bool {
+  'F' | 'J' or 'L' or 'R' => true
+  'L' | 'L'               => true
+  'M' | 'C' or 'N'        => true
+  'R' | 'H'               => true
+  'S' | 'C' or 'H' or 'K'..='N' or 'P' or 'Q' or 'T' or 'W' => true
+  _   | _                 => false
+}

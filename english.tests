@@ -1,0 +1,31 @@
+fn misjudged(list: Str, article: Article) -> List<Str> {
+  list.words().filter(word => usual_article(word) != article)
+}
+
+test "ordinary words go by their first sound" {
+  expect misjudged("apple Egg idol oak urn umbrella hourglass heiress HONEST onerous", :an) == []
+  expect misjudged("unimportant uninvited unidentified unusual usher utter yttrium", :an) == []
+  expect misjudged("lamp house honey yak xylophone unicorn uniform useful European", :a) == []
+  expect misjudged("ewer one-eyed once-great unanimous ukulele utensil unidirectional", :a) == []
+}
+
+test "letters and initials go by their names" {
+  expect misjudged("x-ray F s M16 FBI MRI HTML RPG", :an) == []
+  expect misjudged("U-boat u B52 UFO USB BBC SWORD FLASK NASA Mr m'lord", :a) == []
+}
+
+test "numbers go by how they're read" {
+  expect misjudged("8 80 8th 800 11 18-year-old 1800s 11000 18000000", :an) == []
+  expect misjudged("0 1 7 12 110 180 110000", :a) == []
+}
+
+test "accented letters go by their base" {
+  expect misjudged("élan Île überlord æther œuvre e\u{301}clair honoré", :an) == []
+  expect misjudged("château çedilla né þorn 門", :a) == []
+}
+
+test "the author's shortest exception beats the longest built-in one" {
+  authors = Exceptions.new(a: ["h*", "8"], an: ["u*"])
+  expect article_for("honest", authors) == :a and article_for("8", authors) == :a
+  expect article_for("unicorn", authors) == :an and article_for("egg", authors) == :an
+}
