@@ -2,6 +2,7 @@
 
 // In a string, "{Code.line}" gives the byte. The tag is a way to type it, for `expand_tags`.
 pub table Code  | byte: Ascii | tag: Str {
+  article       | 0x01        | "[a]"
   sentence      | 0x02        | "[cap]"
   line          | 0x03        | "[line]"
   paragraph     | 0x04        | "[para]"

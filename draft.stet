@@ -15,6 +15,8 @@ pub fn Draft.size(self) -> Size { @text.size }
 
 pub fn Draft.end(self) -> Size { @start + @text.size }
 
+pub fn Draft.between(self, from: Size, to: Size) -> Str { @text[from - @start..to - @start] }
+
 pub fn Draft.add(edit self, text: Str) { @text.add(text) }
 
 pub fn Draft.add_char(edit self, char: Char) { @text.push_char(char) }

@@ -6,10 +6,12 @@ pub module
 import unicode
 import ./codes
 import ./draft { Draft }
+import ./english
+import ./exceptions
 import ./gaps { Gap }
 import ./lists { Lists }
 import ./prose
-import ./styles { Styles }
+import ./styles { Stack, Styles }
 import ./words
 
 pub type Code = codes.Code
@@ -17,6 +19,9 @@ pub type Prose = prose.Prose
 pub type Mark = prose.Mark
 pub type Edge = prose.Edge
 pub type Style = prose.Style
+pub type Article = exceptions.Article
+pub type Exceptions = exceptions.Exceptions
+pub type InvalidException = exceptions.InvalidException
 
 // Replaces each tag, such as [para], with its control byte, and leaves other brackets alone. A tag
 // has to be whole, so use this on what an author typed, before it's cut into fragments.
@@ -27,6 +32,9 @@ pub fn expand_tags(typed: Str) -> Text {
 }
 
 pub data Options {
+  // The author's choices of "a" or "an", which take priority over the built-in rules.
+  exceptions: Exceptions = Exceptions.empty(),
+
   // Whether a list reads "x, y, and z", and not "x, y and z".
   serial_comma: Bool = true,
 
@@ -36,6 +44,13 @@ pub data Options {
 
 // A long fragment is read in blocks of this size, so that the draft stays small and in the cache.
 const block_size = 16_384
+
+// An article isn't written until visible text follows it, since an article alone would make an
+// empty list item count. This is what had been requested before it.
+type WaitingArticle { gap: Gap, wants_capital: Bool, styles: Stack, list_depth: Size }
+
+// An "a" in the draft, which may still need its "n".
+type HeldArticle { position: Size, has_word: Bool = false }
 
 pub type Smoother {
   pub readonly hold_limit: Size,
@@ -49,10 +64,17 @@ pub type Smoother {
   wants_capital: Bool = false,
   styles: Styles = Styles.new(),
   lists: Lists,
+  exceptions: Exceptions,
+  waiting_article: WaitingArticle? = none,
+  held_article: HeldArticle? = none,
 }
 
-pub fn Smoother.new(options: Options = Options {}) -> Smoother {
-  Smoother { hold_limit: options.hold_limit, lists: Lists.new(options.serial_comma) }
+pub fn Smoother.new(take options: Options = Options {}) -> Smoother {
+  Smoother {
+    hold_limit: options.hold_limit,
+    lists: Lists.new(options.serial_comma),
+    exceptions: options.exceptions,
+  }
 }
 
 // Takes the next fragment, and adds the prose that's now settled to `out`.
@@ -76,6 +98,8 @@ pub fn Smoother.push(edit self, fragment: Str, edit out: Prose) {
 pub fn Smoother.finish(edit self, edit out: Prose) {
   claim @held() == 0
 
+  @drop_waiting_article()
+  @settle_article(@draft.end())
   for _ in 0..@lists.depth() { @end_list() }
   @styles.finish(edit @draft)
   if @has_text { @draft.add(@gap.text) }
@@ -92,7 +116,7 @@ fn Smoother.release(edit self, edit out: Prose) {
   claim @held() <= @hold_limit
 
   @enforce_limit()
-  @draft.release(@lists.oldest_comma() else @draft.end(), edit out)
+  @draft.release(@lists.oldest_comma() else @held_article?.position else @draft.end(), edit out)
 }
 
 fn Smoother.read_block(edit self, block: Str) {
@@ -115,6 +139,7 @@ fn Smoother.read_block(edit self, block: Str) {
 
 fn Smoother.obey(edit self, code: Code) {
   match code {
+    :article => @request_article()
     :sentence => @wants_capital = true
     :line => @request_gap(:line)
     :paragraph => @request_gap(:paragraph)
@@ -128,41 +153,119 @@ fn Smoother.obey(edit self, code: Code) {
     :end_fixed => @styles.turn_off(:fixed, edit @draft)
     :list => @lists.begin(:all_of)
     :choice => @lists.begin(:one_of)
-    :item => if @lists.depth() > 0 { @lists.next_item() } else { @request_gap(:space) }
+    :item => if @lists.depth() > 0 { @end_item() } else { @request_gap(:space) }
     :end_list => if @lists.depth() > 0 {
+      @end_item()
       @end_list()
       @gap = @gap.loosened()
     }
   }
 }
 
-fn Smoother.request_gap(edit self, gap: Gap) { @gap = @gap.merge(gap) }
+fn Smoother.request_gap(edit self, gap: Gap) {
+  if @held_article is some(article) and article.has_word { @settle_article(@draft.end()) }
+  @gap = @gap.merge(gap)
+}
+
+fn Smoother.request_article(edit self) {
+  @drop_waiting_article()
+  @waiting_article = WaitingArticle {
+    gap: replace(edit @gap, :nothing),
+    wants_capital: replace(edit @wants_capital, false),
+    styles: @styles.wanted,
+    list_depth: @lists.depth(),
+  }
+}
+
+// The requests on either side of a dropped article become neighbors.
+fn Smoother.drop_waiting_article(edit self) {
+  article = @waiting_article.take() else return
+  @gap = @gap.merge(article.gap)
+  @wants_capital = @wants_capital or article.wants_capital
+}
+
+fn Smoother.end_item(edit self) {
+  // An article from before the list goes on waiting, as in "an old and rusty key".
+  if @waiting_article?.list_depth == @lists.depth() { @drop_waiting_article() }
+  @lists.next_item()
+}
 
 fn Smoother.end_list(edit self) {
   @enforce_limit()
+  before = @draft.end()
   @lists.end(edit @draft)
+  if edit @held_article is some(article) { article.position += @draft.end() - before }
 }
 
 // Gives up the choices that hold back too much. This also runs before a comma is settled, or the
 // prose would depend on where the fragments happened to end.
 fn Smoother.enforce_limit(edit self) {
+  earliest = @draft.end() - @hold_limit
+  if @held_article is some(article) and article.position < earliest {
+    @settle_article(@draft.end())
+  }
+
   @guesses += @lists.give_up_before(@draft.end() - @hold_limit)
 }
 
 // Writes visible text, after everything that was waiting for it.
 fn Smoother.write_run(edit self, run: Str) {
+  if @waiting_article.take() is some(article) { @write_article(article) }
+  @write_separator(run)
+  @styles.begin(edit @draft)
+  start = @draft.end()
+  if @wants_capital { @write_capitalized(run) } else { @draft.add(run) }
+  @follow_word(start)
+}
+
+// Writes the comma and the gap that come before some visible text.
+fn Smoother.write_separator(edit self, next: Str) {
   if @lists.needs_comma() {
+    @settle_article(@draft.end())  // So a held article always comes after every held comma.
     @enforce_limit()
     @lists.write_comma(edit @draft)
-    @request_gap(:space)
+    @gap = @gap.merge(:space)
   }
 
   @lists.note_text()
-  if @has_text { @draft.add(@gap.before(run).text) }
+  if @has_text { @draft.add(@gap.before(next).text) }
   @has_text = true
   @gap = :nothing
-  @styles.begin(edit @draft)
-  if @wants_capital { @write_capitalized(run) } else { @draft.add(run) }
+}
+
+fn Smoother.write_article(edit self, article: WaitingArticle) {
+  gap_after = replace(edit @gap, article.gap)
+  text = if article.wants_capital { "A" } else { "a" }
+  @write_separator(text)
+  @styles.begin_earlier(article.styles, edit @draft)
+  @draft.add(text)
+  @styles.end_earlier(article.styles, edit @draft)
+  @settle_article(@draft.end())  // This article is the next word for any before it.
+  @held_article = HeldArticle { position: @draft.end() - 1 }
+  @gap = gap_after.merge(:space)
+}
+
+// Settles the held article, if its word ends in the text that's been written since a position.
+fn Smoother.follow_word(edit self, since: Size) {
+  edit article = @held_article else return
+  var at = since
+  if not article.has_word {
+    at += words.start(@draft.between(at, @draft.end()))
+    article.has_word = at < @draft.end()
+  }
+
+  at += words.end(@draft.between(at, @draft.end()))
+  if at < @draft.end() { @settle_article(at) }
+}
+
+// Only the part of the word that fits in the holding buffer counts, even if more has arrived.
+fn Smoother.settle_article(edit self, word_end: Size) {
+  position = @held_article.take()?.position else return
+  if word_end - position > @hold_limit { @guesses += 1 }
+  after = @draft.between(position + 1, word_end).first_bytes(@hold_limit)
+  if english.article_for(after[words.start(after)..], @exceptions) is :a { return }
+  is_capital = @draft.between(position, position + 1) == "A"
+  @draft.replace_byte(position, if is_capital { "An" } else { "an" })
 }
 
 fn Smoother.write_capitalized(edit self, text: Str) {

@@ -45,6 +45,21 @@ pub fn Styles.begin(edit self, edit draft: Draft) {
   @begun = @wanted.size
 }
 
+// An article is written late, but in the styles that were wanted when it was requested. Call these
+// two around it. No style can have begun since then, as no text has been written.
+pub fn Styles.begin_earlier(self, earlier: Stack, edit draft: Draft) {
+  for level in @begun..earlier.size { draft.mark(:begin, earlier.slots[level]) }
+}
+
+pub fn Styles.end_earlier(edit self, earlier: Stack, edit draft: Draft) {
+  for level in @begun..min(earlier.size, @wanted.size) {
+    if earlier.slots[level] != @wanted.slots[level] { break }
+    @begun += 1
+  }
+
+  for level in reverse @begun..earlier.size { draft.mark(:end, earlier.slots[level]) }
+}
+
 pub fn Styles.finish(edit self, edit draft: Draft) {
   @end_from(0, edit draft)
   self = Styles {}

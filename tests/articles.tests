@@ -1,0 +1,54 @@
+import smoother { Exceptions, Options, Smoother }
+import ./helpers { finish, say, smooth }
+
+test "an article follows the next word" {
+  expect smooth("[a]apple, [a] pear, [a]hour, [a]unicorn") == "an apple, a pear, an hour, a unicorn"
+  expect smooth("[a][a]egg") == "an egg"
+}
+
+test "it looks past styles, punctuation, breaks and empty items" {
+  expect smooth("[a][i]odd[/i] cat") == "an <italic>odd</italic> cat"
+  expect smooth("[a]“honest” man, [a]$8 hat") == "an “honest” man, an $8 hat"
+  expect smooth("[a] ... [line]elk") == "an ...\nelk"
+  expect smooth("[a]\u{200b}elk") == "an \u{200b}elk"
+  expect smooth("[a][list][item][item]old[item]rusty[end] key") == "an old and rusty key"
+  expect smooth("[a]“[a]pear a day” sign") == "an “a pear a day” sign"
+}
+
+test "it has the capital and the styles of its own place" {
+  expect smooth("[cap][a]owl. [cap][a]bat. [a][cap]elf") == "An owl. A bat. an Elf"
+  expect smooth("[b][a][/b][i]owl[/i]") == "<bold>an</bold> <italic>owl</italic>"
+  expect smooth("[b][a]owl[/b]s") == "<bold>an owl</bold>s"
+}
+
+test "the author's exceptions win" {
+  options = Options { exceptions: Exceptions.new(a: ["Oaxaca*", "hour"], an: ["herb"]) }
+  expect smooth("[a]Oaxacan [a]hour [a]h[i]erb", options)
+    == "a Oaxacan a hour an h<italic>erb</italic>"
+}
+
+test "an article with nothing after it is dropped, so its item is empty" {
+  expect smooth("[list][item][a]axe[item][a][item][a]egg[item][a] [end].") == "an axe and an egg."
+  expect smooth("[cap][list][item][a][item][a]egg[end]") == "An egg"
+  expect smooth("x\n[a]\n") == "x\n\n"
+}
+
+test "an article doesn't take its word from the next item" {
+  expect smooth("[list][a]???[item]egg[end]") == "a ??? and egg"
+}
+
+test "it's held just until its word ends" {
+  var filter = Smoother.new()
+  expect say(edit filter, "Wait [a]ho") == "Wait "
+  expect say(edit filter, "ur") == ""
+  expect say(edit filter, " ") == "an hour"
+  expect say(edit filter, "in [a]house.") == " in a house."
+}
+
+test "a word that overflows the holding buffer is judged by its start" {
+  var filter = Smoother.new(Options { hold_limit: 5 })
+  expect say(edit filter, "[a]owl ") == "an owl" and filter.guesses == 0
+  expect say(edit filter, "[a]hourgl") == " an hourgl" and filter.guesses == 1
+  expect say(edit filter, "ass [a]......owl") == "ass a ......owl" and filter.guesses == 2
+  expect finish(edit filter) == ""
+}
