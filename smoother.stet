@@ -157,17 +157,23 @@ fn Smoother.obey(edit self, code: Code) {
     :end_list => if @lists.depth() > 0 {
       @end_item()
       @end_list()
-      @gap = @gap.loosened()
+      @loosen_gap()
     }
   }
 }
 
 fn Smoother.request_gap(edit self, gap: Gap) {
-  if @held_article is some(article) and article.has_word { @settle_article(@draft.end()) }
+  @end_word()
   @gap = @gap.merge(gap)
 }
 
+fn Smoother.loosen_gap(edit self) {
+  @gap = @gap.loosened()
+  if edit @waiting_article is some(article) { article.gap = article.gap.loosened() }
+}
+
 fn Smoother.request_article(edit self) {
+  @end_word()
   @drop_waiting_article()
   @waiting_article = WaitingArticle {
     gap: replace(edit @gap, :nothing),
@@ -256,6 +262,10 @@ fn Smoother.follow_word(edit self, since: Size) {
 
   at += words.end(@draft.between(at, @draft.end()))
   if at < @draft.end() { @settle_article(at) }
+}
+
+fn Smoother.end_word(edit self) {
+  if @held_article is some(article) and article.has_word { @settle_article(@draft.end()) }
 }
 
 // Only the part of the word that fits in the holding buffer counts, even if more has arrived.

@@ -27,9 +27,15 @@ test "the author's exceptions win" {
     == "a Oaxacan a hour an h<italic>erb</italic>"
 }
 
+test "the next article isn't part of the word" {
+  options = Options { exceptions: Exceptions.new(an: ["herb"]) }
+  expect smooth("[a]herb[a]day", options) == "an herba day"
+}
+
 test "an article with nothing after it is dropped, so its item is empty" {
   expect smooth("[list][item][a]axe[item][a][item][a]egg[item][a] [end].") == "an axe and an egg."
   expect smooth("[cap][list][item][a][item][a]egg[end]") == "An egg"
+  expect smooth("x [a][list][end]") == smooth("x [list][end]")
   expect smooth("x\n[a]\n") == "x\n\n"
 }
 

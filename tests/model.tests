@@ -1,0 +1,168 @@
+// A slow, plain smoother that sees the whole passage, and so can look ahead where the real one has
+// to hold text back. It shares no code with the real one, and knows only the letters b, e and é.
+
+import smoother { Code, Style }
+
+pub type Token = char(Char) | code(Code)
+
+// The model's exceptions.
+pub const takes_a = "eb"
+pub const takes_an = "be*"
+
+// `styles` gives the styles at the position of each article and each of the author's characters.
+pub data Expected { text: Text = "", styles: List<(Int, Set<Style>)> = [] }
+
+pub fn smooth(tokens: [Token]) -> Expected {
+  lists = lists_in(tokens)
+  printed = List.filled_by(tokens.size, at => at).filter(at => is_printed(tokens, lists, at))
+  separators = separators_in(lists, printed)
+  var out = Expected {}, previous: Int? = none
+  for at in printed {
+    if previous is some(before) {
+      needs_space = separators.has(at) or tokens[before] is :code(:article)
+      out.text.add(separators.get(at) else "")
+      out.text.add(gap_between(tokens, lists, before, at, needs_space))
+    }
+
+    out.styles.push((out.text.size, styles_after(tokens[..at])))
+    text = if tokens[at] is :char(char) {
+      "{char}"
+    } else {
+      article(tokens, printed, separators, at)
+    }
+
+    out.text.add(if begins_sentence(tokens, printed, at) { capitalized(text) } else { text })
+    previous = at
+  }
+
+  if previous is some(last) {
+    out.text.add(gap_between(tokens, lists, last, tokens.size, false))
+  }
+
+  out
+}
+
+fn is_visible(token: Token) -> Bool { token is :char(char) and char is not ' ' | '\n' }
+
+fn is_letter(token: Token) -> Bool { token is :char('b' | 'e' | 'é') }
+
+// The bounds are the positions of a list's start, its item codes and its end.
+data ListSpan { word: Text, bounds: List<Int> }
+
+fn lists_in(tokens: [Token]) -> List<ListSpan> {
+  var open = List<ListSpan>(), closed = List<ListSpan>()
+  for at, token in tokens {
+    if token is :code(:list) { open.push(ListSpan { word: "and", bounds: [at] }) }
+    if token is :code(:choice) { open.push(ListSpan { word: "or", bounds: [at] }) }
+    if token is :code(:item | :end_list) and open.size > 0 { open[open.size - 1].bounds.push(at) }
+    if token is :code(:end_list) and open.pop() is some(list) { closed.push(list) }
+  }
+
+  for edit list in open { list.bounds.push(tokens.size) }
+  closed + open
+}
+
+fn is_printed(tokens: [Token], lists: [ListSpan], at: Int) -> Bool {
+  if tokens[at] is not :code(:article) { return is_visible(tokens[at]) }
+  for next in at + 1..tokens.size {
+    if is_visible(tokens[next]) { return true }
+    ends_its_item = lists.any(list => list.bounds[0] < at and list.bounds.has(next))
+    if ends_its_item or tokens[next] is :code(:article) { return false }
+  }
+
+  false
+}
+
+fn separators_in(lists: [ListSpan], printed: [Int]) -> Map<Int, Text> {
+  var separators = Map<Int, Text>()
+  for list in lists {
+    var starts = List<Int>()
+    for item in 1..list.bounds.size {
+      first = printed.first_where(at => list.bounds[item - 1] < at < list.bounds[item])
+      if first is some(at) { starts.push(at) }
+    }
+
+    for item in 1..starts.size { separators[starts[item]] = "," }
+    if starts.size == 2 { separators[starts[1]] = " {list.word}" }
+    if starts.size > 2 { separators[starts[starts.size - 1]] = ", {list.word}" }
+  }
+
+  separators
+}
+
+fn gap_between(
+  tokens: [Token],
+  lists: [ListSpan],
+  before: Int,
+  after: Int,
+  needs_space: Bool,
+) -> Text {
+  between = tokens[before + 1..after]
+  newlines = between.count(token => token is :char('\n'))
+  if newlines > 1 or between.has(:code(:paragraph)) { return "\n\n" }
+  if newlines == 1 or between.has(:code(:line)) { return "\n" }
+  if needs_space { return " " }
+  positions = List.filled_by(between.size, at => before + 1 + at)
+  space =
+    positions.last_where(at => tokens[at] is :char(' ') or is_stray_item(tokens, at)) else return ""
+  is_before_list_end = lists.any(list => space < list.bounds[list.bounds.size - 1] < after)
+  if is_before_list_end and (after == tokens.size or tokens[after] is :char('.')) {
+    ""
+  } else {
+    " "
+  }
+}
+
+fn article(tokens: [Token], printed: [Int], separators: Map<Int, Text>, at: Int) -> Text {
+  var word = ""
+  for next in at + 1..tokens.size {
+    token = tokens[next]
+    if separators.has(next) { break }
+    if token is :char(char) and is_letter(token) {
+      word.push_char(char)
+    } else if word.is_empty() {
+      if token is :code(:article) and printed.has(next) { return "an" }
+    } else if token is :char(_) | :code(:line | :paragraph | :article)
+        or is_stray_item(tokens, next) {
+      break
+    }
+  }
+
+  has_vowel = word.starts_with("e") or word.starts_with("é")
+  if word.starts_with("be") or (has_vowel and word != "eb") { "an" } else { "a" }
+}
+
+fn is_stray_item(tokens: [Token], at: Int) -> Bool {
+  tokens[at] is :code(:item) and not lists_in(tokens).any(list => list.bounds.has(at))
+}
+
+fn begins_sentence(tokens: [Token], printed: [Int], at: Int) -> Bool {
+  for before in reverse 0..at {
+    token = tokens[before]
+    if token is :code(:sentence) { return true }
+    if is_letter(token) or (token is :code(:article) and printed.has(before)) { return false }
+  }
+
+  false
+}
+
+fn capitalized(text: Str) -> Text {
+  if text == "é" {
+    "É"
+  } else {
+    text.first_chars(1).upper_ascii() + text[text.first_chars(1).size..]
+  }
+}
+
+fn styles_after(tokens: [Token]) -> Set<Style> {
+  Set.of(Style.all.filter(style => {
+    var depth = 0
+    for token in tokens {
+      :code(code) = token else continue
+      if code.name == style.name { depth += 1 }
+      if depth > 0 and code.name.strip_prefix("end_") == style.name { depth -= 1 }
+    }
+
+    depth > 0
+  }))
+}
