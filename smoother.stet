@@ -11,6 +11,7 @@ import ./exceptions
 import ./gaps { Gap }
 import ./lists { Lists }
 import ./prose
+import ./runs
 import ./styles { Stack, Styles }
 import ./words
 
@@ -125,7 +126,7 @@ fn Smoother.read_block(edit self, block: Str) {
     var end = at + 1
     match codes.meanings[block[at]] {
       :text => {
-        end = run_end(block, at)
+        end = runs.end(block, at)
         @write_run(block[at..end])
       }
       :space => @request_gap(:space)
@@ -286,11 +287,4 @@ fn Smoother.write_capitalized(edit self, text: Str) {
   @draft.add_char(unicode.title_char(first))
   @draft.add(rest)
   @wants_capital = false
-}
-
-// Returns the end of the visible text that begins at `start`.
-fn run_end(bytes: [u8], start: Size) -> Size {
-  var end = start + 1
-  while end < bytes.size and codes.meanings[bytes[end]] is :text { end += 1 }
-  end
 }

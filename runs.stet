@@ -1,0 +1,38 @@
+// Finds runs of text that can be copied as they are. A run goes on through single spaces, so most
+// sentences are one run.
+
+const lanes = 32
+
+// Given the position of a byte of text, returns where its run ends: at a control byte, or at a
+// space that doesn't have plain text right after it.
+pub simd fn end(bytes: [u8], start: Size) -> Size {
+  require start < bytes.size
+  claim start < result <= bytes.size
+
+  var at = start + 1
+  while at + lanes < bytes.size {
+    stops = stops_at(bytes, at)
+    if stops != 0 { return at + stops.trailing_zeros() }
+    at += lanes
+  }
+
+  while at + 1 < bytes.size {
+    if is_stop(bytes[at], bytes[at + 1]) { return at }
+    at += 1
+  }
+
+  if at < bytes.size and bytes[at] <= ' ' { at } else { bytes.size }
+}
+
+inline fn stops_at(bytes: [u8], at: Size) -> u32 {
+  require at + lanes < bytes.size
+
+  var stops: u32 = 0
+  for lane in 0..lanes {
+    stops |= if is_stop(bytes[at + lane], bytes[at + lane + 1]) { u32(1) << lane } else { 0 }
+  }
+
+  stops
+}
+
+inline fn is_stop(byte: u8, next: u8) -> Bool { (byte < ' ') | ((byte == ' ') & (next <= ' ')) }

@@ -1,0 +1,18 @@
+fn plain_end(text: Str) -> Size {
+  for at in 1..text.size {
+    if text[at] < ' ' { return at }
+    if text[at] == ' ' and (at + 1 == text.size or text[at + 1] <= ' ') { return at }
+  }
+
+  text.size
+}
+
+test "a stop is found in every lane, and in the tail" {
+  middle = each("", " ", "  ", " \n", "\u{1f}", "\u{0}", " é", "!")
+  for before in 1..70 {
+    for after in 0..40 {
+      text = "x".repeat(before) + middle + "y".repeat(after)
+      expect end(text, 0) == plain_end(text)
+    }
+  }
+}
