@@ -82,15 +82,15 @@ pub fn Smoother.new(take options: Options = Options {}) -> Smoother {
 pub fn Smoother.push(edit self, fragment: Str, edit out: Prose) {
   claim @held() <= @hold_limit and @hold_limit == old @hold_limit
 
-  var rest = fragment
-  while rest.size > block_size {
-    block = rest.first_bytes(block_size)
-    rest = rest[block.size..]
+  var done = 0
+  for end in block_size..fragment.size by block_size {
+    block = fragment.first_bytes(end)[done..]
+    done += block.size
     @read_block(block)
     @release(edit out)
   }
 
-  @read_block(rest)
+  @read_block(fragment[done..])
   @release(edit out)
 }
 

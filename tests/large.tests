@@ -1,0 +1,30 @@
+import smoother { Options, Prose, Smoother, expand_tags }
+import ./helpers { finish, say, smooth }
+
+test "a fragment of several blocks comes out whole, wherever they end" {
+  lead = "x".repeat(each(1..=40))
+  typed = " [cap][list][a]🗝élan[item][i][a]門[/i][end]."
+  expected = " An 🗝élan and <italic>a 門</italic>."
+  var filter = Smoother.new()
+  expect say(edit filter, lead + typed.repeat(1500)) == lead + expected.repeat(1500)
+}
+
+test "the default limit holds exactly 4096 bytes" {
+  item = "y".repeat(4094)
+  expect smooth("[list]x[item]{item}[end]") == "x and {item}"
+  expect smooth("[list]x[item]{item}y[end]") == "x, {item}y"
+}
+
+test "the smallest and largest limits work" {
+  typed = "[list][a]egg[item][a]owl[end]"
+  expect smooth(typed, Options { hold_limit: 0 }) == "a egg, a owl"
+  expect smooth(typed, Options { hold_limit: 1 << 56 }) == "an egg and an owl"
+}
+
+test "lists and styles nest to any depth" {
+  depth = 100_000
+  var filter = Smoother.new(), out = Prose {}
+  filter.push(expand_tags("[list][b]").repeat(depth), edit out)
+  expect out == Prose {}
+  expect say(edit filter, "x[item]y") + finish(edit filter) == "<bold>x and y</bold>"
+}
