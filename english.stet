@@ -65,7 +65,8 @@ fn is_vowel_number(number: Str) -> Bool {
 // Whether a word begins with the name of a letter, as x-ray, M16 and FBI do. Capitals aren't
 // enough, since stories shout: SWORD begins as an English word can, so it's read as one.
 fn is_spelled_out(word: Str) -> Bool {
-  second = word.get(1) else return true
+  if word[1..] is "" | "'" | "’" | "'s" | "’s" { return true }
+  second = word[1]
   if second is '-' | '0'..='9' { return true }
   capital_consonants.has(word[0])
     and capital_consonants.has(second)

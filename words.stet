@@ -51,5 +51,6 @@ fn continues_word(char: Char) -> Bool {
 
 fn is_letter_or_digit(char: Char) -> Bool {
   if Int(char) < 128 { return ascii_starts.has(u8(Int(char))) }
-  unicode.is_letter(char) or unicode.is_digit(char)
+  unicode.is_letter(char)
+    or unicode.category(char) is :decimal_number | :letter_number | :other_number
 }

@@ -15,6 +15,11 @@ test "it looks past styles, punctuation, breaks and empty items" {
   expect smooth("[a]“[a]pear a day” sign") == "an “a pear a day” sign"
 }
 
+test "a letter in single quotes is still a letter, and a fraction is a word" {
+  expect smooth("[a]'x', [a]‘U’, [a]F's worth") == "an 'x', a ‘U’, an F's worth"
+  expect smooth("[a]½ ounce") == "a ½ ounce"
+}
+
 test "it has the capital and the styles of its own place" {
   expect smooth("[cap][a]owl. [cap][a]bat. [a][cap]elf") == "An owl. A bat. an Elf"
   expect smooth("[b][a][/b][i]owl[/i]") == "<bold>an</bold> <italic>owl</italic>"

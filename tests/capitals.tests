@@ -11,6 +11,7 @@ test "it looks past punctuation, but not past a number" {
   expect smooth("[cap]“…'tis late") == "“…'Tis late"
   expect smooth("[cap]( hush )") == "( Hush )"
   expect smooth("[cap]3 coins") == "3 coins"
+  expect smooth("[cap]½ cup") == "½ cup"
 }
 
 test "it knows other alphabets, and capitals whose size differs" {
