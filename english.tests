@@ -12,6 +12,7 @@ test "ordinary words go by their first sound" {
 test "letters and initials go by their names" {
   expect misjudged("x-ray F s M16 FBI MRI HTML RPG", :an) == []
   expect misjudged("U-boat u B52 UFO USB BBC SWORD FLASK NASA Mr m'lord", :a) == []
+  expect misjudged("LLAMA MNEMONIC RHINO", :a) == []
 }
 
 test "numbers go by how they're read" {

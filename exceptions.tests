@@ -25,6 +25,11 @@ test "an entry may be repeated, but not contradicted" {
   expect Exceptions.new(a: ["ewe"], an: ["EWE"]) fails :conflict("EWE")
 }
 
+test "a refusal names its entry" {
+  expect "{InvalidException.conflict("ewe")}" == `the exception "ewe" is listed for both a and an`
+  expect "{InvalidException.not_a_word("x y")}".starts_with(`the exception "x y" isn't one word`)
+}
+
 // With so few symbols, generated words often share their beginnings.
 table Symbol | text: Str {
   x          | "x"
