@@ -24,7 +24,7 @@
 - An item is empty if it has no visible text. The breaks, styles and sentence starts that it asks for still apply.
 - Text between a list's start and its first item code is an item.
 - A comma or a conjunction stays on the line of the item before it.
-- A space just before a list's end is dropped if closing punctuation, or the passage's end, comes next.
+- A space just before a list's end is dropped if the passage's end comes next, or one of these closing marks: `. , ; : ! ? ) ] ” …`
 - Outside a list, an item code asks for a space. An end with no list or style to end is ignored.
 - A style that's turned on twice takes two ends. A style's span is never empty, and never begins or ends with a break. If two overlap, the inner one ends with the outer, and begins again at the next text.
 - The hold limit doesn't count open lists, which take a few bytes each until they end.

@@ -23,6 +23,19 @@ test "a space at the end of a list parts words, but doesn't come before punctuat
   expect smooth("[list]tea[end] ...") == "tea ..."
 }
 
+test "each closing mark drops that space" {
+  mark = each(".", ",", ";", ":", "!", "?", ")", "]", "”", "…")
+  expect smooth("[list]tea [end]{mark}") == "tea{mark}"
+  expect smooth("[list]tea [end] {mark}") == "tea {mark}"
+  expect smooth("[list]tea[line][end]{mark}") == "tea\n{mark}"
+}
+
+test "no other mark drops it" {
+  for mark in "\"#$%&'(*+-/<=>@[\\^_`\{|}~7x“‘’—«¿é".chars {
+    expect smooth("[list]tea [end]{mark}") == "tea {mark}"
+  }
+}
+
 test "a separator stays with the item before it, outside that item's style" {
   expect smooth("[list]x[line][item]y[item][line]z[line][end]") == "x,\ny, and\nz\n"
   expect smooth("[list][b]x[/b][item][b]y[/b][end]") == "<bold>x</bold> and <bold>y</bold>"

@@ -1,0 +1,48 @@
+// Authors' saved texts hold these bytes, so they're written out here as README.md gives them.
+
+import smoother { Code, Smoother, expand_tags }
+import ./helpers { passage, shown }
+
+const documented: List<(Code, Text, Text)> = [
+  (:article, "\u{1}", "[a]"),
+  (:sentence, "\u{2}", "[cap]"),
+  (:line, "\u{3}", "[line]"),
+  (:paragraph, "\u{4}", "[para]"),
+  (:italic, "\u{10}", "[i]"),
+  (:end_italic, "\u{11}", "[/i]"),
+  (:bold, "\u{12}", "[b]"),
+  (:end_bold, "\u{13}", "[/b]"),
+  (:underline, "\u{14}", "[u]"),
+  (:end_underline, "\u{15}", "[/u]"),
+  (:fixed, "\u{16}", "[f]"),
+  (:end_fixed, "\u{17}", "[/f]"),
+  (:list, "\u{1c}", "[list]"),
+  (:choice, "\u{1d}", "[choice]"),
+  (:item, "\u{1e}", "[item]"),
+  (:end_list, "\u{1f}", "[end]"),
+]
+
+test "each code has its documented byte and tag" {
+  expect documented.map(row => row.0) == Code.all
+  for (code, byte, tag) in documented { expect "{code}" == byte and expand_tags(tag) == byte }
+}
+
+test "raw bytes work without the names or the tags" {
+  var filter = Smoother.new()
+  styled = "\u{10}i\u{11}\u{12}b\u{13}\u{14}u\u{15}\u{16}f\u{17}."
+  expect shown(passage(edit filter, styled))
+    == "<italic>i</italic><bold>b</bold><underline>u</underline><fixed>f</fixed>."
+
+  listed = "\u{2}\u{1}owl\u{3}\u{1c}w\u{1e}x\u{1f}\u{4}\u{1d}y\u{1e}z\u{1f}"
+  expect passage(edit filter, listed).text == "An owl\nw and x\n\ny or z"
+}
+
+test "every other ASCII byte is a break or passes through" {
+  var filter = Smoother.new()
+  for byte in 0..128 {
+    char = "{Char(u8(byte))}"
+    if documented.any(row => row.1 == char) { continue }
+    expected = if char is "\t" | "\r" { " " } else { char }
+    expect passage(edit filter, "x{char}y").text == "x{expected}y"
+  }
+}
