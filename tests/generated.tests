@@ -5,8 +5,12 @@ import smoother { Code, Exceptions, Options, Prose, Smoother, Style }
 import ./helpers { passage }
 import ./model { Token }
 
+// The smoother never adds any of these.
+const visible_chars: Text =
+  model.alphanumerics + model.joiners + model.closing_marks + model.opening_marks
+
 fn jumble(edit rng: random.Rng) -> List<Token> {
-  chars = "bbeeé  \n.“".char_list()
+  chars = "{visible_chars}{model.blanks}bbbbeeeex   \n".char_list()
   codes = [Code.article, :article, :list, :item, :item, :item, :end_list]
   List.filled_by(rng.below(60), _ => match rng.below(5) {
     0 => Token.code(Code.all[rng.below(Code.all.size)])
@@ -24,9 +28,10 @@ fn spelled(tokens: [Token]) -> Text {
     .join("")
 }
 
-fn with_limit(hold_limit: Size) -> Smoother {
+fn with_options(hold_limit: Size, serial_comma: Bool) -> Smoother {
   Smoother.new(Options {
     exceptions: Exceptions.new([model.takes_a], [model.takes_an]),
+    serial_comma,
     hold_limit,
   })
 }
@@ -54,20 +59,16 @@ fn expect_tidy_marks(prose: Prose) {
   expect open.is_empty()
 }
 
-// The characters of a jumble, none of which the smoother ever adds.
 fn authors_chars(text: Str) -> List<Char> {
-  text.replace("É", "é")
-    .lower_ascii()
-    .char_list()
-    .filter(char => char is 'b' | 'e' | 'é' | '.' | '“')
+  text.replace("É", "é").lower_ascii().char_list().filter(char => visible_chars.contains("{char}"))
 }
 
-test "it agrees with the model" (seed: u64) {
-  var rng = random.new(seed), filter = with_limit(4096)
+test "it agrees with the model" (seed: u64, serial_comma: Bool) {
+  var rng = random.new(seed), filter = with_options(4096, serial_comma)
   for _ in 0..20 {
     tokens = jumble(edit rng)
     prose = passage(edit filter, spelled(tokens))
-    expected = model.smooth(tokens)
+    expected = model.smooth(tokens, serial_comma)
     expect prose.text == expected.text
     for (at, styles) in expected.styles { expect styles_at(prose, at) == styles }
     expect_tidy_marks(prose)
@@ -76,11 +77,14 @@ test "it agrees with the model" (seed: u64) {
   expect filter.guesses == 0
 }
 
-test "a small holding buffer costs no words, and every guess is counted" (seed: u64) {
-  var rng = random.new(seed), roomy = with_limit(4096)
+test "a small holding buffer costs no words, and every guess is counted" (
+  seed: u64,
+  serial_comma: Bool,
+) {
+  var rng = random.new(seed), roomy = with_options(4096, serial_comma)
   for _ in 0..20 {
     text = spelled(jumble(edit rng))
-    var tight = with_limit(rng.below(16))
+    var tight = with_options(rng.below(16), serial_comma)
     prose = passage(edit tight, text)
     expect authors_chars(prose.text) == authors_chars(text)
     expect tight.guesses > 0 or prose == passage(edit roomy, text)
@@ -93,12 +97,15 @@ test "a small holding buffer costs no words, and every guess is counted" (seed: 
   }
 }
 
-test "what hasn't come out fits the holding buffer, however the text is cut" (seed: u64) {
+test "what hasn't come out fits the holding buffer, however the text is cut" (
+  seed: u64,
+  serial_comma: Bool,
+) {
   var rng = random.new(seed)
   text = spelled(jumble(edit rng) + jumble(edit rng))
   limit = rng.below(16)
-  var whole = with_limit(limit)
-  var cut = with_limit(limit)
+  var whole = with_options(limit, serial_comma)
+  var cut = with_options(limit, serial_comma)
   var expected = Prose {}
   var out = Prose {}
   var done = 0
@@ -113,4 +120,14 @@ test "what hasn't come out fits the holding buffer, however the text is cut" (se
   whole.push(text, edit expected)
   whole.finish(edit expected)
   expect out == expected and cut.guesses == whole.guesses
+}
+
+// The model only knows a few characters, so this draws from all of Unicode.
+test "any characters come out in order, however they're cut" (seed: u64, chars: List<Char>) {
+  var rng = random.new(seed), tokens = jumble(edit rng)
+  for char in chars { tokens.insert(rng.below(tokens.size + 1), :char(char)) }
+  var filter = with_options(rng.below(16), true)
+  text = spelled(tokens)
+  prose = passage(edit filter, text)
+  expect authors_chars(prose.text) == authors_chars(text)
 }

@@ -1,9 +1,17 @@
 // A slow, plain smoother that sees the whole passage, and so can look ahead where the real one has
-// to hold text back. It shares no code with the real one, and knows only the letters b, e and é.
+// to hold text back. It shares no code with the real one, and knows only the characters below.
 
 import smoother { Code, Style }
 
 pub type Token = char(Char) | code(Code)
+
+pub const alphanumerics = "bexé38"
+pub const joiners = "-'’"
+pub const closing_marks = ".?”"
+pub const opening_marks = "“("
+pub const blanks = " \t\r\n"
+
+fn is_one_of(token: Token, chars: Str) -> Bool { token is :char(char) and chars.contains("{char}") }
 
 // The model's exceptions.
 pub const takes_a = "eb"
@@ -12,10 +20,10 @@ pub const takes_an = "be*"
 // `styles` gives the styles at the position of each article and each of the author's characters.
 pub data Expected { text: Text = "", styles: List<(Int, Set<Style>)> = [] }
 
-pub fn smooth(tokens: [Token]) -> Expected {
+pub fn smooth(tokens: [Token], serial_comma: Bool) -> Expected {
   lists = lists_in(tokens)
   printed = List.filled_by(tokens.size, at => at).filter(at => is_printed(tokens, lists, at))
-  separators = separators_in(lists, printed)
+  separators = separators_in(lists, printed, serial_comma)
   var out = Expected {}, previous: Int? = none
   for at in printed {
     if previous is some(before) {
@@ -42,9 +50,9 @@ pub fn smooth(tokens: [Token]) -> Expected {
   out
 }
 
-fn is_visible(token: Token) -> Bool { token is :char(char) and char is not ' ' | '\n' }
+fn is_visible(token: Token) -> Bool { token is :char(_) and not is_one_of(token, blanks) }
 
-fn is_letter(token: Token) -> Bool { token is :char('b' | 'e' | 'é') }
+fn begins_word(token: Token) -> Bool { is_one_of(token, alphanumerics) }
 
 // The bounds are the positions of a list's start, its item codes and its end.
 data ListSpan { word: Text, bounds: List<Int> }
@@ -73,7 +81,7 @@ fn is_printed(tokens: [Token], lists: [ListSpan], at: Int) -> Bool {
   false
 }
 
-fn separators_in(lists: [ListSpan], printed: [Int]) -> Map<Int, Text> {
+fn separators_in(lists: [ListSpan], printed: [Int], serial_comma: Bool) -> Map<Int, Text> {
   var separators = Map<Int, Text>()
   for list in lists {
     var starts = List<Int>()
@@ -83,8 +91,8 @@ fn separators_in(lists: [ListSpan], printed: [Int]) -> Map<Int, Text> {
     }
 
     for item in 1..starts.size { separators[starts[item]] = "," }
-    if starts.size == 2 { separators[starts[1]] = " {list.word}" }
-    if starts.size > 2 { separators[starts[starts.size - 1]] = ", {list.word}" }
+    if starts.size > 1 { separators[starts[starts.size - 1]] = " {list.word}" }
+    if starts.size > 2 and serial_comma { separators[starts[starts.size - 1]] = ", {list.word}" }
   }
 
   separators
@@ -103,10 +111,10 @@ fn gap_between(
   if newlines == 1 or between.has(:code(:line)) { return "\n" }
   if needs_space { return " " }
   positions = List.filled_by(between.size, at => before + 1 + at)
-  space =
-    positions.last_where(at => tokens[at] is :char(' ') or is_stray_item(tokens, at)) else return ""
+  space = positions.last_where(at => is_one_of(tokens[at], blanks) or is_stray_item(tokens, at))
+    else return ""
   is_before_list_end = lists.any(list => space < list.bounds[list.bounds.size - 1] < after)
-  if is_before_list_end and (after == tokens.size or tokens[after] is :char('.')) {
+  if is_before_list_end and (after == tokens.size or is_one_of(tokens[after], closing_marks)) {
     ""
   } else {
     " "
@@ -118,8 +126,11 @@ fn article(tokens: [Token], printed: [Int], separators: Map<Int, Text>, at: Int)
   for next in at + 1..tokens.size {
     token = tokens[next]
     if separators.has(next) { break }
-    if token is :char(char) and is_letter(token) {
-      word.push_char(char)
+    is_in_word = begins_word(token) or (is_one_of(token, joiners) and not word.is_empty())
+    if token is :char(char) and is_in_word {
+      word.add(
+        if begins_sentence(tokens, printed, next) { capitalized("{char}") } else { "{char}" }
+      )
     } else if word.is_empty() {
       if token is :code(:article) and printed.has(next) { return "an" }
     } else if token is :char(_) | :code(:line | :paragraph | :article)
@@ -128,8 +139,14 @@ fn article(tokens: [Token], printed: [Int], separators: Map<Int, Text>, at: Int)
     }
   }
 
-  has_vowel = word.starts_with("e") or word.starts_with("é")
-  if word.starts_with("be") or (has_vowel and word != "eb") { "an" } else { "a" }
+  if needs_an(word.replace("’", "'")) { "an" } else { "a" }
+}
+
+fn needs_an(word: Str) -> Bool {
+  small = word.replace("É", "é").lower_ascii()
+  if small == "eb" or small.starts_with("eb-") or small.starts_with("eb'") { return false }
+  if small is "x" | "x'" or word.starts_with("XB") or word.starts_with("XX") { return true }
+  ["be", "e", "é", "8", "x-", "x3", "x8"].any(start => small.starts_with(start))
 }
 
 fn is_stray_item(tokens: [Token], at: Int) -> Bool {
@@ -140,7 +157,7 @@ fn begins_sentence(tokens: [Token], printed: [Int], at: Int) -> Bool {
   for before in reverse 0..at {
     token = tokens[before]
     if token is :code(:sentence) { return true }
-    if is_letter(token) or (token is :code(:article) and printed.has(before)) { return false }
+    if begins_word(token) or (token is :code(:article) and printed.has(before)) { return false }
   }
 
   false
