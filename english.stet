@@ -1,6 +1,8 @@
 // Chooses between "a" and "an". That depends on a word's first sound, which its spelling only hints
 // at, so the author's exceptions come first.
 
+must only panic explicitly
+
 import unicode
 import ./exceptions { Article, Exceptions }
 
@@ -23,11 +25,7 @@ const takes_an = """
   euler* unid* unig* unill* unim* unin* unir* uniss*
   """
 
-const irregular = irregular_words()
-
-fn irregular_words() -> Exceptions {
-  Exceptions.new(takes_a.words().list(), takes_an.words().list()) catch e { panic("{e}") }
-}
+const irregular = Exceptions.new(takes_a.words().list(), takes_an.words().list())
 
 const digits = ascii_set("0123456789")
 const vowels = ascii_set("aeiouAEIOU")
@@ -53,18 +51,21 @@ fn usual_article(word: Str) -> Article {
 }
 
 fn is_accented_vowel(letter: Str) -> Bool {
-  vowels.has(unicode.nfd(letter)[0]) or "æÆœŒøØı".contains(letter)
+  (unicode.nfd(letter).get(0) is some(base) and vowels.has(base)) or "æÆœŒøØı".contains(letter)
 }
 
 // Eight, eighty, eleven thousand, eighteen hundred and so on.
 fn is_vowel_number(number: Str) -> Bool {
   is_read_as_pair = number.size % 3 == 2 or number.size == 4
-  number.starts_with("8") or (is_read_as_pair and number[..2] is "11" | "18")
+  number.starts_with("8")
+    or (is_read_as_pair and (number.starts_with("11") or number.starts_with("18")))
 }
 
 // Whether a word begins with the name of a letter, as x-ray, M16 and FBI do. Capitals aren't
 // enough, since stories shout: SWORD begins as an English word can, so it's read as one.
 fn is_spelled_out(word: Str) -> Bool {
+  require word.size > 0 and word[0] < 128
+
   if word[1..] is "" | "'" | "’" | "'s" | "’s" { return true }
   second = word[1]
   if second is '-' | '0'..='9' { return true }

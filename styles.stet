@@ -1,30 +1,62 @@
 // Turns style requests into marks. A style begins only when visible text arrives, and ends right
 // after the last that did, so no span is empty, or begins or ends with a break.
 
+must only panic explicitly
+
 import ./draft { Draft }
+import ./limits { out_of_room }
 import ./prose { Style }
 
 const style_count = 4
 
 expect style_count == Style.all.size
 
+type Height = Int where 0 <= it <= style_count
+
 // Styles in the order that they were turned on, none of them twice.
-pub type Stack { slots: [Style; style_count] = [Style.italic; style_count], size: Size = 0 }
+pub type Stack { slots: [Style; style_count] = [Style.italic; style_count], size: Height = 0 }
 
 fn Stack.items(self) -> [Style] { @slots[..@size] }
+
+fn Stack.remove(edit self, level: Size) {
+  require level < @size
+  claim @size == old @size - 1
+  claim every at in 0..@size {
+    @slots[at] == (old @slots)[if at < level { at } else { at + 1 }]
+  }
+
+  for above in level + 1..@size {
+    invariant every at in 0..style_count {
+      @slots[at] == (old @slots)[if level <= at < above - 1 { at + 1 } else { at }]
+    }
+
+    @slots[above - 1] = @slots[above]
+  }
+
+  @size -= 1
+}
 
 pub type Styles {
   // Rules don't know about each other, so a style that's turned on twice takes two ends.
   depths: [Size; style_count] = [0; style_count],
   pub readonly wanted: Stack = Stack {},
-  begun: Size = 0,  // How many of the first styles in `wanted` have their begin mark.
+  begun: Height = 0,  // How many of the first styles in `wanted` have their begin mark.
 }
+  // Each style in `wanted` is on, and is there just once.
+  claim every level in 0..@wanted.size { @depths[Int(@wanted.slots[level])] > 0 }
+  claim every high in 0..@wanted.size, low in 0..high { @wanted.slots[low] != @wanted.slots[high] }
 
 pub fn Styles.new() -> Styles { Styles {} }
 
 pub fn Styles.turn_on(edit self, style: Style) {
-  @depths[Int(style)] += 1
+  @depths[Int(style)] = Size.of(@depths[Int(style)] + 1) else out_of_room()
   if @depths[Int(style)] > 1 { return }
+  proof pigeonhole_in_range(
+    @wanted.slots[..@wanted.size] + [style],
+    each => Int(each),
+    0,
+    style_count,
+  )
   @wanted.slots[@wanted.size] = style
   @wanted.size += 1
 }
@@ -32,11 +64,12 @@ pub fn Styles.turn_on(edit self, style: Style) {
 // To keep the marks nested, styles that began inside this one end too, and begin again later.
 pub fn Styles.turn_off(edit self, style: Style, edit draft: Draft) {
   level = @wanted.items().find(style) else return
+  if @depths[Int(style)] == 1 {
+    @end_from(level, edit draft)
+    @wanted.remove(level)
+  }
+
   @depths[Int(style)] -= 1
-  if @depths[Int(style)] > 0 { return }
-  @end_from(level, edit draft)
-  for above in level + 1..@wanted.size { @wanted.slots[above - 1] = @wanted.slots[above] }
-  @wanted.size -= 1
 }
 
 // Call this just before visible text is written.

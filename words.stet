@@ -1,6 +1,8 @@
 // What counts as a word. It begins with a letter or a digit, and goes on through those, accents,
 // hyphens, apostrophes and invisible characters such as the soft hyphen.
 
+must only panic explicitly
+
 import unicode
 
 // Nearly all words are ASCII, and these let them skip the Unicode tables.
@@ -9,23 +11,60 @@ const ascii_continues = ascii_set_where(byte => ascii_starts.has(byte) or byte i
 
 // Returns the position of the first letter or digit, or the text's size if it has none.
 pub fn start(text: Str) -> Size {
+  claim result <= text.size and text.is_boundary(result)
+  claim result == text.size or starts_at(text, result)
+  claim every at in 0..result { not starts_at(text, at) }
+
   if text.get(0) is some(first) and ascii_starts.has(first) { return 0 }
-  for (at, char) in unicode.char_indices(text) {
-    if is_letter_or_digit(char) { return at }
+  find_char(text, is_letter_or_digit)
+}
+
+// Given text that carries on a word, returns the position where the word ends.
+pub fn end(text: Str) -> Size {
+  claim result <= text.size and text.is_boundary(result)
+  claim result == text.size or stops_at(text, result)
+  claim every at in 0..result { not stops_at(text, at) }
+
+  ascii_end = text.bytes.skip(0, ascii_continues)
+  if ascii_end == text.size or text[ascii_end] < 128 { return ascii_end }
+  find_char(text, char => not continues_word(char))
+}
+
+inline fn find_char(text: Str, is_sought: pure fn(Char) -> Bool) -> Size {
+  claim result <= text.size and text.is_boundary(result)
+  claim result == text.size or (char_at(text, result) is some(char) and is_sought(char))
+  claim every at in 0..result { not (char_at(text, at) is some(char) and is_sought(char)) }
+
+  var at = 0
+  while at < text.size {
+    invariant 0 <= at <= text.size and text.is_boundary(at)
+    invariant every done in 0..at { not (char_at(text, done) is some(char) and is_sought(char)) }
+
+    var rest = text[at..]
+    char = rest.next_char() else never
+    prove char_at(text, at) == char
+    if is_sought(char) { return at }
+    at = text.size - rest.size
   }
 
   text.size
 }
 
-// Given text that carries on a word, returns the position where the word ends.
-pub fn end(text: Str) -> Size {
-  ascii_end = text.bytes.skip(0, ascii_continues)
-  if ascii_end == text.size or text[ascii_end] < 128 { return ascii_end }
-  for (at, char) in unicode.char_indices(text) {
-    if not continues_word(char) { return at }
+// The character that begins at a position, if one does.
+spec fn char_at(text: [u8], at: Int) -> Char? {
+  if 0 <= at < text.size and utf8_whole(text, at) {
+    Char.of(u32(utf8_point(text, at)))
+  } else {
+    none
   }
+}
 
-  text.size
+pub spec fn starts_at(text: [u8], at: Int) -> Bool {
+  char_at(text, at) is some(char) and is_letter_or_digit(char)
+}
+
+pub spec fn stops_at(text: [u8], at: Int) -> Bool {
+  char_at(text, at) is some(char) and not continues_word(char)
 }
 
 pub fn is_word(text: Str) -> Bool {
