@@ -23,6 +23,19 @@ test "an entry that could never match is refused" {
 test "an entry may be repeated, but not contradicted" {
   expect Exceptions.new(a: ["ewe", "EWE"]).find("ewe") == :a
   expect Exceptions.new(a: ["ewe"], an: ["EWE"]) fails :conflict("EWE")
+  expect Exceptions.new(a: ["x", "ewe*"], an: ["y", "Ewe*"]) fails :conflict("Ewe*")
+  expect Exceptions.new(a: ["x", "x y"], an: ["z"]) fails :not_a_word("x y")
+}
+
+test "thousands of entries in many alphabets are all found" {
+  listed = List
+    .filled_by(3000, n => "{Char.of(u32(0x100 + n * 17)) else 'x'}{n}")
+    .filter(word => words.is_word(word))
+  list = Exceptions.new(an: listed.map(word => word[..]))
+  expect listed.size > 2000
+  for word in listed {
+    expect list.find(word) == :an and list.find(word + "x") is none
+  }
 }
 
 test "a refusal names its entry" {
