@@ -1,15 +1,18 @@
 // Chooses between "a" and "an". That depends on a word's first sound, which its spelling only hints
 // at, so the author's exceptions come first.
 
-must only panic explicitly
-
 import unicode
 import ./exceptions { Article, Exceptions }
 
-pub fn article_for(word: Str, authors: Exceptions) -> Article {
-  claim if authors.find(word) is some(listed) { result == listed }
+// The built-in list is a field because a proof can't tell that a constant of its type has a value.
+pub type English { pub readonly authors: Exceptions, irregular: Exceptions }
 
-  authors.find(word) else usual_article(word)
+pub fn English.new(take authors: Exceptions) -> English { English { authors, irregular } }
+
+pub fn English.article_for(self, word: Str) -> Article {
+  claim if @authors.find(word) is some(listed) { result == listed }
+
+  @authors.find(word) else @usual_article(word)
 }
 
 // Words whose first letter is misleading, and then the words that those entries would get wrong.
@@ -25,7 +28,12 @@ const takes_an = """
   euler* unid* unig* unill* unim* unin* unir* uniss*
   """
 
-const irregular = Exceptions.new(takes_a.words().list(), takes_an.words().list())
+const irregular = irregular_words()
+
+// This runs during the build, so its panic can't stop a story.
+fn irregular_words() -> Exceptions {
+  Exceptions.new(takes_a.words().list(), takes_an.words().list()) catch e { panic("{e}") }
+}
 
 const digits = ascii_set("0123456789")
 const vowels = ascii_set("aeiouAEIOU")
@@ -34,9 +42,9 @@ const capital_consonants = ascii_set("BCDFGHJKLMNPQRSTVWXZ")
 // The letters whose names begin with a vowel, as "eff" does.
 const vowel_names = ascii_set("aefhilmnorsxAEFHILMNORSX")
 
-fn usual_article(word: Str) -> Article {
+fn English.usual_article(self, word: Str) -> Article {
   first = word.get(0) else return :a
-  if irregular.find(word) is some(article) { return article }
+  if @irregular.find(word) is some(article) { return article }
   has_vowel_sound = if first >= 128 {
     is_accented_vowel(word.first_chars(1))
   } else if first.is_digit() {

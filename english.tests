@@ -1,5 +1,6 @@
 fn misjudged(list: Str, article: Article) -> List<Str> {
-  list.words().filter(word => usual_article(word) != article)
+  english = English.new(Exceptions.empty())
+  list.words().filter(word => english.usual_article(word) != article)
 }
 
 test "ordinary words go by their first sound" {
@@ -26,7 +27,7 @@ test "accented letters go by their base" {
 }
 
 test "the author's shortest exception beats the longest built-in one" {
-  authors = Exceptions.new(a: ["h*", "8"], an: ["u*"])
-  expect article_for("honest", authors) == :a and article_for("8", authors) == :a
-  expect article_for("unicorn", authors) == :an and article_for("egg", authors) == :an
+  english = English.new(Exceptions.new(a: ["h*", "8"], an: ["u*"]))
+  expect english.article_for("honest") == :a and english.article_for("8") == :a
+  expect english.article_for("unicorn") == :an and english.article_for("egg") == :an
 }

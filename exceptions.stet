@@ -1,7 +1,5 @@
 // A list of words and the articles that they take, compiled into a state table.
 
-must only panic explicitly
-
 import ./trie { Trie, lowered, root }
 import ./words
 

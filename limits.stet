@@ -1,5 +1,9 @@
-// The package's only panic. No real story comes near it: it takes 2^55 bytes of text in one
-// smoother's life, or 4 GB of exceptions.
+// Limits that come from the sizes of integers. No real story comes near them.
+
+// The most bytes of prose that one smoother can give out, which is 36 petabytes.
+pub const max_written = 1 << 55
+
+// The package's only panic. It takes more than `max_written` bytes, or 4 GB of exceptions.
 pub fn out_of_room() -> never {
   panic("the smoother has been given more text than it can count")
 }

@@ -12,6 +12,9 @@ pub table Conjunction | plain: Str | serial: Str {
 
 type OpenList { conjunction: Conjunction, items: Size = 0 }
 
+// Items are only counted up to three, since all longer lists are joined alike.
+fn OpenList.count_item(edit self) { @items = min(@items + 1, 3) }
+
 pub type Lists {
   serial_comma: Bool,
   open: List<OpenList> = [],  // The outermost is first.
@@ -23,6 +26,24 @@ pub type Lists {
   // The positions of the held commas, oldest first. A list with two items or more has one, unless
   // it was given up, and then so were all older ones. So the last is the innermost such list's.
   commas: Deque<Size> = Deque(),
+  levels: ProofOnly<List<Size>> = proof_only([]),  // For each of those, its list's index in `open`.
+}
+  claim @with_text <= @open.size
+  claim every level, list in @open {
+    level == @with_text or (list.items > 0) == (level < @with_text)
+  }
+  // Each held comma is in a different open list.
+  claim @levels.size == @commas.size
+  claim every level in @levels { level < @open.size and @open[level].items >= 2 }
+  claim every high in 0..@levels.size, low in 0..high { @levels[low] < @levels[high] }
+  claim every high in 0..@commas.size, low in 0..high {
+    @commas.items()[low] < @commas.items()[high]
+  }
+
+pub spec fn Lists.held_commas(self) -> [Size] { @commas.items() }
+
+pub spec fn Lists.has_commas_in(self, draft: Draft) -> Bool {
+  every comma in @held_commas() { draft.holds_ascii_at(comma) }
 }
 
 pub fn Lists.new(serial_comma: Bool) -> Lists { Lists { serial_comma } }
@@ -39,11 +60,14 @@ pub fn Lists.next_item(edit self) {
 
 pub fn Lists.end(edit self, edit draft: Draft) {
   require @depth() > 0
+  proved require @has_commas_in(draft)
+  claim @has_commas_in(draft)
 
   list = @open.remove(@open.size - 1)
   @with_text = min(@with_text, @open.size)
   if list.items < 2 { return }
   comma = @commas.pop_back() else return
+  @levels = proof_only(@levels[..@commas.size])
   is_serial = @serial_comma and list.items > 2
   draft.replace_byte(
     comma,
@@ -56,15 +80,32 @@ pub fn Lists.needs_comma(self) -> Bool { @with_text < @open.size and @open[@with
 
 pub fn Lists.write_comma(edit self, edit draft: Draft) {
   require @needs_comma()
+  proved require @has_commas_in(draft)
+  claim @has_commas_in(draft)
 
   if @open[@with_text].items >= 2 { @commas.pop_back() }  // The one before it stands.
+  @levels = proof_only(@levels[..@commas.size] + [@with_text])
   @commas.push_back(draft.end())
   draft.add(",")
+  @open[@with_text].count_item()
+  @with_text += 1
 }
 
 // Call this whenever visible text is written, after any comma that it needs.
 pub fn Lists.note_text(edit self) {
-  for level in @with_text..@open.size { @open[level].items += 1 }
+  for level in @with_text..@open.size {
+    invariant every at, list in @open {
+      list.items
+        == if @with_text <= at < level {
+          min((old @open)[at].items + 1, 3)
+        } else {
+          (old @open)[at].items
+        }
+    }
+
+    @open[level].count_item()
+  }
+
   @with_text = @open.size
 }
 
@@ -72,7 +113,17 @@ pub fn Lists.oldest_comma(self) -> Size? { try @commas.first() }
 
 // Leaves the held commas before a position as they are, and returns how many there were.
 pub fn Lists.give_up_before(edit self, position: Int) -> Size {
+  claim result <= old @commas.size and @held_commas() == (old self).held_commas()[result..]
+  claim every comma in @held_commas() { comma >= position }
+
   held = @commas.size
-  while @oldest_comma() is some(comma) and comma < position { @commas.pop_front() }
+  while @oldest_comma() is some(comma) and comma < position {
+    invariant @commas.size <= held
+      and @commas.items() == (old @commas).items()[held - @commas.size..]
+
+    @commas.pop_front()
+    @levels = proof_only(@levels[1..])
+  }
+
   held - @commas.size
 }

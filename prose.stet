@@ -15,10 +15,21 @@ pub fn Prose.clear(edit self) {
   @marks.clear()
 }
 
+// Whether the marks are in order, and each is between two characters or at an end of the text.
+// That's only false if you've made or edited them yourself.
+pub fn Prose.has_sound_marks(self) -> Bool {
+  @marks.all(mark => @text.is_boundary(mark.at))
+    and every at in 1..@marks.size { @marks[at - 1].at <= @marks[at].at }
+}
+
 // Returns the text with each mark written in, as `spell` gives it.
 pub fn Prose.render(self, spell: fn(Mark) -> Text) -> Text {
+  require @has_sound_marks()
+
   var rendered = "", done = 0
-  for mark in @marks {
+  for at, mark in @marks {
+    invariant done == if at == 0 { 0 } else { @marks[at - 1].at }
+
     rendered.add(@text[done..mark.at])
     rendered.add(spell(mark))
     done = mark.at

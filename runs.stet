@@ -8,15 +8,25 @@ const lanes = 32
 pub simd fn end(bytes: [u8], start: Size) -> Size {
   require start < bytes.size
   claim start < result <= bytes.size
+  claim result == bytes.size or bytes[result] <= ' '
+  claim every at in start + 1..result {
+    bytes[at] > ' ' or (bytes[at] == ' ' and at + 1 < result and bytes[at + 1] > ' ')
+  }
 
   var at = start + 1
   while at + lanes < bytes.size {
+    invariant at < bytes.size or at == start + 1
+    invariant every done in start + 1..at { not is_stop(bytes[done], bytes[done + 1]) }
+
     stops = stops_at(bytes, at)
     if stops != 0 { return at + stops.trailing_zeros() }
     at += lanes
   }
 
   while at + 1 < bytes.size {
+    invariant at < bytes.size or at == start + 1
+    invariant every done in start + 1..at { not is_stop(bytes[done], bytes[done + 1]) }
+
     if is_stop(bytes[at], bytes[at + 1]) { return at }
     at += 1
   }
@@ -26,6 +36,9 @@ pub simd fn end(bytes: [u8], start: Size) -> Size {
 
 inline fn stops_at(bytes: [u8], at: Size) -> u32 {
   require at + lanes < bytes.size
+  claim every lane in 0..lanes {
+    ((result >> lane) & 1 == 1) == is_stop(bytes[at + lane], bytes[at + lane + 1])
+  }
 
   var stops: u32 = 0
   for lane in 0..lanes {

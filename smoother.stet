@@ -3,8 +3,11 @@
 
 pub module
 
+must only panic explicitly
+
 import ./codes
 import ./exceptions
+import ./limits { out_of_room }
 import ./prose
 import ./writer { Writer }
 
@@ -48,6 +51,7 @@ pub type Smoother {
   writer: Writer,
 }
   claim @hold_limit == @writer.hold_limit and @guesses == @writer.guesses
+  claim @writer.is_sound()
 
 pub fn Smoother.new(take options: Options = Options {}) -> Smoother {
   Smoother {
@@ -59,9 +63,15 @@ pub fn Smoother.new(take options: Options = Options {}) -> Smoother {
 // Takes the next fragment, and adds the prose that's now settled to `out`.
 pub fn Smoother.push(edit self, fragment: Str, edit out: Prose) {
   claim @held() <= @hold_limit and @hold_limit == old @hold_limit
+  claim if (old out).has_sound_marks() { out.has_sound_marks() }
+  claim never panics except [out_of_room]
+  claim terminates
 
   var done = 0
   for end in block_size..fragment.size by block_size {
+    invariant @writer.is_sound() and done <= end - block_size and fragment.is_boundary(done)
+    invariant if (old out).has_sound_marks() { out.has_sound_marks() }
+
     block = fragment.first_bytes(end)[done..]
     done += block.size
     @writer.read_block(block)
@@ -77,6 +87,9 @@ pub fn Smoother.push(edit self, fragment: Str, edit out: Prose) {
 // it before you wait for the player. The next fragment starts a new passage.
 pub fn Smoother.finish(edit self, edit out: Prose) {
   claim @held() == 0
+  claim if (old out).has_sound_marks() { out.has_sound_marks() }
+  claim never panics except [out_of_room]
+  claim terminates
 
   @writer.finish(edit out)
   @guesses = @writer.guesses

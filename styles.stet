@@ -1,8 +1,6 @@
 // Turns style requests into marks. A style begins only when visible text arrives, and ends right
 // after the last that did, so no span is empty, or begins or ends with a break.
 
-must only panic explicitly
-
 import ./draft { Draft }
 import ./limits { out_of_room }
 import ./prose { Style }

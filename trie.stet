@@ -1,8 +1,6 @@
 // A state table with a state for each beginning of a key, so that a lookup takes one step for each
 // byte, however many keys there are. It ignores the case of ASCII letters.
 
-must only panic explicitly
-
 import ./limits { out_of_room }
 
 // No step leads back to the first state, so as a step it means that there's no way on.

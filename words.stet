@@ -1,8 +1,6 @@
 // What counts as a word. It begins with a letter or a digit, and goes on through those, accents,
 // hyphens, apostrophes and invisible characters such as the soft hyphen.
 
-must only panic explicitly
-
 import unicode
 
 // Nearly all words are ASCII, and these let them skip the Unicode tables.

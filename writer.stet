@@ -3,9 +3,10 @@
 import unicode
 import ./codes { Code }
 import ./draft { Draft }
-import ./english
+import ./english { English }
 import ./exceptions { Exceptions }
 import ./gaps { Gap }
+import ./limits { out_of_room }
 import ./lists { Lists }
 import ./prose { Prose }
 import ./runs
@@ -28,21 +29,39 @@ pub type Writer {
   wants_capital: Bool = false,
   styles: Styles = Styles.new(),
   lists: Lists,
-  exceptions: Exceptions,
+  english: English,
   waiting_article: WaitingArticle? = none,
   held_article: HeldArticle? = none,
 }
 
+// Whether each held position is that of a placeholder in the draft, with the article's last.
+pub spec fn Writer.is_sound(self) -> Bool {
+  @lists.has_commas_in(@draft)
+    and if @held_article is some(article) {
+      @draft.holds_ascii_at(article.position)
+        and every comma in @lists.held_commas() { comma < article.position }
+    }
+}
+
 pub fn Writer.new(take exceptions: Exceptions, serial_comma: Bool, hold_limit: Size) -> Writer {
-  Writer { hold_limit, lists: Lists.new(serial_comma), exceptions }
+  Writer { hold_limit, lists: Lists.new(serial_comma), english: English.new(exceptions) }
 }
 
 pub fn Writer.finish(edit self, edit out: Prose) {
+  proved require @is_sound()
+  claim @is_sound()
+  claim if (old out).has_sound_marks() { out.has_sound_marks() }
   claim @held() == 0
 
   @drop_waiting_article()
   @settle_article(@draft.end())
-  for _ in 0..@lists.depth() { @end_list() }
+  while @lists.depth() > 0 {
+    invariant @is_sound() and @held_article is none
+    decreases @lists.depth()
+
+    @end_list()
+  }
+
   @styles.finish(edit @draft)
   if @has_text { @draft.add(@gap.text) }
   @has_text = false
@@ -54,6 +73,9 @@ pub fn Writer.finish(edit self, edit out: Prose) {
 pub fn Writer.held(self) -> Size { @draft.size() }
 
 pub fn Writer.release(edit self, edit out: Prose) {
+  proved require @is_sound()
+  claim @is_sound()
+  claim if (old out).has_sound_marks() { out.has_sound_marks() }
   claim @held() <= @hold_limit
 
   @enforce_limit()
@@ -61,8 +83,13 @@ pub fn Writer.release(edit self, edit out: Prose) {
 }
 
 pub fn Writer.read_block(edit self, block: Str) {
+  proved require @is_sound()
+  claim @is_sound()
+
   var at = 0
   while at < block.size {
+    invariant @is_sound() and block.is_boundary(at)
+
     var end = at + 1
     match codes.meanings[block[at]] {
       :text => {
@@ -79,6 +106,9 @@ pub fn Writer.read_block(edit self, block: Str) {
 }
 
 fn Writer.obey(edit self, code: Code) {
+  proved require @is_sound()
+  claim @is_sound()
+
   match code {
     :article => @request_article()
     :sentence => @wants_capital = true
@@ -104,6 +134,9 @@ fn Writer.obey(edit self, code: Code) {
 }
 
 fn Writer.request_gap(edit self, gap: Gap) {
+  proved require @is_sound()
+  claim @is_sound()
+
   @end_word()
   @gap = @gap.merge(gap)
 }
@@ -114,6 +147,9 @@ fn Writer.loosen_gap(edit self) {
 }
 
 fn Writer.request_article(edit self) {
+  proved require @is_sound()
+  claim @is_sound()
+
   @end_word()
   @drop_waiting_article()
   @waiting_article = WaitingArticle {
@@ -132,12 +168,19 @@ fn Writer.drop_waiting_article(edit self) {
 }
 
 fn Writer.end_item(edit self) {
+  require @lists.depth() > 0
+
   // An article from before the list goes on waiting, as in "an old and rusty key".
   if @waiting_article?.list_depth == @lists.depth() { @drop_waiting_article() }
   @lists.next_item()
 }
 
 fn Writer.end_list(edit self) {
+  require @lists.depth() > 0
+  proved require @is_sound()
+  claim @is_sound()
+  claim @lists.depth() == old @lists.depth() - 1
+
   @enforce_limit()
   before = @draft.end()
   @lists.end(edit @draft)
@@ -147,16 +190,26 @@ fn Writer.end_list(edit self) {
 // Gives up the choices that hold back too much. This also runs before a comma is settled, or the
 // prose would depend on where the fragments happened to end.
 fn Writer.enforce_limit(edit self) {
+  proved require @is_sound()
+  claim @is_sound()
+
   earliest = @draft.end() - @hold_limit
   if @held_article is some(article) and article.position < earliest {
     @settle_article(@draft.end())
   }
 
-  @guesses += @lists.give_up_before(@draft.end() - @hold_limit)
+  @count_guesses(@lists.give_up_before(@draft.end() - @hold_limit))
+}
+
+fn Writer.count_guesses(edit self, count: Size) {
+  @guesses = Size.of(@guesses + count) else out_of_room()
 }
 
 // Writes visible text, after everything that was waiting for it.
 fn Writer.write_run(edit self, run: Str) {
+  proved require @is_sound()
+  claim @is_sound()
+
   if @waiting_article.take() is some(article) { @write_article(article) }
   @write_separator(run)
   @styles.begin(edit @draft)
@@ -167,6 +220,9 @@ fn Writer.write_run(edit self, run: Str) {
 
 // Writes the comma and the gap that come before some visible text.
 fn Writer.write_separator(edit self, next: Str) {
+  proved require @is_sound()
+  claim @is_sound()
+
   if @lists.needs_comma() {
     @settle_article(@draft.end())  // So a held article always comes after every held comma.
     @enforce_limit()
@@ -181,6 +237,9 @@ fn Writer.write_separator(edit self, next: Str) {
 }
 
 fn Writer.write_article(edit self, article: WaitingArticle) {
+  proved require @is_sound()
+  claim @is_sound()
+
   gap_after = replace(edit @gap, article.gap)
   text = if article.wants_capital { "A" } else { "a" }
   @write_separator(text)
@@ -194,6 +253,10 @@ fn Writer.write_article(edit self, article: WaitingArticle) {
 
 // Settles the held article, if its word ends in the text that's been written since a position.
 fn Writer.follow_word(edit self, since: Size) {
+  proved require @is_sound() and @draft.can_cut_at(since)
+  proved require if @held_article is some(article) { article.position < since }
+  claim @is_sound()
+
   edit article = @held_article else return
   var at = since
   if not article.has_word {
@@ -206,15 +269,23 @@ fn Writer.follow_word(edit self, since: Size) {
 }
 
 fn Writer.end_word(edit self) {
+  proved require @is_sound()
+  claim @is_sound()
+
   if @held_article is some(article) and article.has_word { @settle_article(@draft.end()) }
 }
 
 // Only the part of the word that fits in the holding buffer counts, even if more has arrived.
 fn Writer.settle_article(edit self, word_end: Size) {
+  proved require @is_sound() and @draft.can_cut_at(word_end)
+  proved require if @held_article is some(article) { article.position < word_end }
+  claim @is_sound() and @held_article is none
+  claim @draft.end() >= old @draft.end()
+
   position = @held_article.take()?.position else return
-  if word_end - position > @hold_limit { @guesses += 1 }
+  if word_end - position > @hold_limit { @count_guesses(1) }
   after = @draft.between(position + 1, word_end).first_bytes(@hold_limit)
-  if english.article_for(after[words.start(after)..], @exceptions) is :a { return }
+  if @english.article_for(after[words.start(after)..]) is :a { return }
   is_capital = @draft.between(position, position + 1) == "A"
   @draft.replace_byte(position, if is_capital { "An" } else { "an" })
 }
