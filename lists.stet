@@ -58,21 +58,17 @@ pub fn Lists.next_item(edit self) {
   @with_text = min(@with_text, @open.size - 1)
 }
 
-pub fn Lists.end(edit self, edit draft: Draft) {
+// Ends the innermost list. If it has a held comma, returns its position and what it turns into.
+pub fn Lists.end(edit self) -> (Size, Str)? {
   require @depth() > 0
-  proved require @has_commas_in(draft)
-  claim @has_commas_in(draft)
 
   list = @open.remove(@open.size - 1)
   @with_text = min(@with_text, @open.size)
-  if list.items < 2 { return }
-  comma = @commas.pop_back() else return
+  if list.items < 2 { return none }
+  comma = try @commas.pop_back()
   @levels = proof_only(@levels[..@commas.size])
   is_serial = @serial_comma and list.items > 2
-  draft.replace_byte(
-    comma,
-    if is_serial { list.conjunction.serial } else { list.conjunction.plain },
-  )
+  (comma, if is_serial { list.conjunction.serial } else { list.conjunction.plain })
 }
 
 // Whether visible text would now begin an item that isn't the first of its list.

@@ -6,9 +6,11 @@ pub module
 must only panic explicitly
 
 import ./codes
+import ./draft { grow_alike }
 import ./exceptions
 import ./limits { out_of_room }
 import ./prose
+import ./rules { are_requests, passage_end }
 import ./writer { Writer }
 
 pub type Code = codes.Code
@@ -51,7 +53,12 @@ pub type Smoother {
   writer: Writer,
 }
   claim @hold_limit == @writer.hold_limit and @guesses == @writer.guesses
-  claim @writer.is_sound()
+  claim @writer.is_sound() and @writer.has_heard()
+  // The ledger's scraps are the whole input, apart from requests that no text has followed yet. Its
+  // pieces are the whole output, and then what's held. So its rules are about the real prose.
+  claim @input() == @writer.ledger.input() + @writer.requests and are_requests(@writer.requests)
+  claim @output().is_prefix_of(@writer.ledger.output())
+  claim @output().size + @held() == @writer.ledger.output().size
 
 pub fn Smoother.new(take options: Options = Options {}) -> Smoother {
   Smoother {
@@ -63,13 +70,18 @@ pub fn Smoother.new(take options: Options = Options {}) -> Smoother {
 // Takes the next fragment, and adds the prose that's now settled to `out`.
 pub fn Smoother.push(edit self, fragment: Str, edit out: Prose) {
   claim @held() <= @hold_limit and @hold_limit == old @hold_limit
+  claim @input() == old @input() + fragment.bytes
+  claim grow_alike(old @output(), @output(), old out.text, out.text)
   claim if (old out).has_sound_marks() { out.has_sound_marks() }
   claim never panics except [out_of_room]
   claim terminates
 
   var done = 0
   for end in block_size..fragment.size by block_size {
-    invariant @writer.is_sound() and done <= end - block_size and fragment.is_boundary(done)
+    invariant done <= end - block_size and fragment.is_boundary(done)
+    invariant @writer.input() == old @input() + fragment.bytes[..done]
+    invariant grow_alike(old @output(), @writer.output(), old out.text, out.text)
+    invariant @writer.is_sound() and @writer.has_heard()
     invariant if (old out).has_sound_marks() { out.has_sound_marks() }
 
     block = fragment.first_bytes(end)[done..]
@@ -87,6 +99,8 @@ pub fn Smoother.push(edit self, fragment: Str, edit out: Prose) {
 // it before you wait for the player. The next fragment starts a new passage.
 pub fn Smoother.finish(edit self, edit out: Prose) {
   claim @held() == 0
+  claim @input() == old @input() + [passage_end] and @writer.requests == ""
+  claim grow_alike(old @output(), @output(), old out.text, out.text)
   claim if (old out).has_sound_marks() { out.has_sound_marks() }
   claim never panics except [out_of_room]
   claim terminates
@@ -94,6 +108,12 @@ pub fn Smoother.finish(edit self, edit out: Prose) {
   @writer.finish(edit out)
   @guesses = @writer.guesses
 }
+
+// All the fragments that have been pushed, with a `passage_end` for each `finish`.
+spec fn Smoother.input(self) -> [u8] { @writer.input() }
+
+// All the text that has been added to an `out`.
+spec fn Smoother.output(self) -> [u8] { @writer.output() }
 
 // Returns how many bytes of prose are being held back.
 pub fn Smoother.held(self) -> Size { @writer.held() }

@@ -2,20 +2,34 @@
 
 import unicode
 import ./codes { Code }
-import ./draft { Draft }
+import ./draft { Draft, grow_alike }
 import ./english { English }
 import ./exceptions { Exceptions }
 import ./gaps { Gap }
+import ./ledger { Ledger }
 import ./limits { out_of_room }
 import ./lists { Lists }
 import ./prose { Prose }
+import ./rules {
+  Kind, Piece, Scrap, are_requests, is_capitalized, is_run, keeps_words, passage_end,
+}
 import ./runs
 import ./styles { Stack, Styles }
 import ./words
 
 // An article isn't written until visible text follows it, since an article alone would make an
 // empty list item count. This is what had been requested before it.
-type WaitingArticle { gap: Gap, wants_capital: Bool, styles: Stack, list_depth: Size }
+type WaitingArticle {
+  gap: Gap,
+  wants_capital: Bool,
+  styles: Stack,
+  list_depth: Size,
+  requests_before: ProofOnly<List<u8>>,
+}
+
+spec fn WaitingArticle.is_in(self, requests: [u8]) -> Bool {
+  (@requests_before + [Code.article.byte]).is_prefix_of(requests)
+}
 
 // An "a" in the draft, which may still need its "n".
 type HeldArticle { position: Size, has_word: Bool = false }
@@ -32,38 +46,61 @@ pub type Writer {
   english: English,
   waiting_article: WaitingArticle? = none,
   held_article: HeldArticle? = none,
+
+  pub readonly ledger: ProofOnly<Ledger> = proof_only(Ledger.empty()),
+  // What's been read since its last scrap.
+  pub readonly requests: ProofOnly<List<u8>> = proof_only([]),
 }
 
-// Whether each held position is that of a placeholder in the draft, with the article's last.
+// Whether the ledger has just what's been written, and agrees on where the placeholders are.
 pub spec fn Writer.is_sound(self) -> Bool {
-  @lists.has_commas_in(@draft)
+  @ledger.output() == @draft.written
+    and are_requests(@requests)
+    and @lists.has_commas_in(@draft)
+    and (every comma in @lists.held_commas() { @ledger.has_comma_at(comma) })
     and if @held_article is some(article) {
-      @draft.holds_ascii_at(article.position)
+      @ledger.article_position() == Int(article.position)
+        and @draft.holds_ascii_at(article.position)
         and every comma in @lists.held_commas() { comma < article.position }
+    } else {
+      @ledger.article_position() is none
     }
 }
+
+// Whether the state sums up the requests that are waiting for text.
+pub spec fn Writer.has_heard(self) -> Bool {
+  if @waiting_article is some(article) { article.is_in(@requests) }
+}
+
+pub spec fn Writer.input(self) -> [u8] { @ledger.input() + @requests }
+
+pub spec fn Writer.output(self) -> [u8] { @draft.released }
 
 pub fn Writer.new(take exceptions: Exceptions, serial_comma: Bool, hold_limit: Size) -> Writer {
   Writer { hold_limit, lists: Lists.new(serial_comma), english: English.new(exceptions) }
 }
 
 pub fn Writer.finish(edit self, edit out: Prose) {
-  proved require @is_sound()
-  claim @is_sound()
+  proved require @is_sound() and @has_heard()
+  claim @is_sound() and @has_heard()
   claim if (old out).has_sound_marks() { out.has_sound_marks() }
   claim @held() == 0
+  claim grow_alike(old @output(), @output(), old out.text, out.text)
+  claim @input() == old @input() + [passage_end] and @requests == ""
 
   @drop_waiting_article()
   @settle_article(@draft.end())
-  while @lists.depth() > 0 {
-    invariant @is_sound() and @held_article is none
-    decreases @lists.depth()
+  for done in 0..@lists.depth() {
+    invariant @is_sound() and @held_article is none and @lists.depth() == old @lists.depth() - done
+    invariant @ledger.scraps == old @ledger.scraps
 
     @end_list()
   }
 
   @styles.finish(edit @draft)
-  if @has_text { @draft.add(@gap.text) }
+  gap = if @has_text { @gap.text } else { "" }
+  @draft.add(gap)
+  @record(:end, proof_only([passage_end]), proof_only(Piece { separator: "", gap, shown: "" }))
   @has_text = false
   @wants_capital = false
   @gap = :nothing
@@ -77,37 +114,53 @@ pub fn Writer.release(edit self, edit out: Prose) {
   claim @is_sound()
   claim if (old out).has_sound_marks() { out.has_sound_marks() }
   claim @held() <= @hold_limit
+  claim @ledger.scraps == old @ledger.scraps
+  claim grow_alike(old @output(), @output(), old out.text, out.text)
 
   @enforce_limit()
   @draft.release(@lists.oldest_comma() else @held_article?.position else @draft.end(), edit out)
 }
 
 pub fn Writer.read_block(edit self, block: Str) {
-  proved require @is_sound()
-  claim @is_sound()
+  proved require @is_sound() and @has_heard()
+  claim @is_sound() and @has_heard()
+  claim @input() == old @input() + block.bytes
 
   var at = 0
   while at < block.size {
-    invariant @is_sound() and block.is_boundary(at)
+    invariant @is_sound() and @has_heard() and block.is_boundary(at)
+    invariant @input() == old @input() + block.bytes[..at]
 
     var end = at + 1
-    match codes.meanings[block[at]] {
-      :text => {
-        end = runs.end(block, at)
-        @write_run(block[at..end])
-      }
-      :space => @request_gap(:space)
-      :newline => @request_gap(:newline)
-      :code(code) => @obey(code)
+    if codes.meanings[block[at]] is :text {
+      end = runs.end(block, at)
+      @write_run(block[at..end])
+    } else {
+      @read_request(block[at])
     }
 
     at = end
   }
 }
 
+fn Writer.read_request(edit self, byte: u8) {
+  proved require @is_sound() and @has_heard() and not rules.is_visible(byte)
+  claim @is_sound() and @has_heard() and @input() == old @input() + [byte]
+
+  match codes.meanings[byte] {
+    :text => never
+    :space => @request_gap(:space)
+    :newline => @request_gap(:newline)
+    :code(code) => @obey(code)
+  }
+
+  @requests = proof_only(@requests + [byte])
+}
+
 fn Writer.obey(edit self, code: Code) {
   proved require @is_sound()
   claim @is_sound()
+  claim @ledger.scraps == old @ledger.scraps
 
   match code {
     :article => @request_article()
@@ -136,6 +189,7 @@ fn Writer.obey(edit self, code: Code) {
 fn Writer.request_gap(edit self, gap: Gap) {
   proved require @is_sound()
   claim @is_sound()
+  claim @ledger.scraps == old @ledger.scraps
 
   @end_word()
   @gap = @gap.merge(gap)
@@ -149,6 +203,7 @@ fn Writer.loosen_gap(edit self) {
 fn Writer.request_article(edit self) {
   proved require @is_sound()
   claim @is_sound()
+  claim @ledger.scraps == old @ledger.scraps
 
   @end_word()
   @drop_waiting_article()
@@ -157,6 +212,7 @@ fn Writer.request_article(edit self) {
     wants_capital: replace(edit @wants_capital, false),
     styles: @styles.wanted,
     list_depth: @lists.depth(),
+    requests_before: @requests,
   }
 }
 
@@ -180,11 +236,13 @@ fn Writer.end_list(edit self) {
   proved require @is_sound()
   claim @is_sound()
   claim @lists.depth() == old @lists.depth() - 1
+  claim @ledger.scraps == old @ledger.scraps
 
   @enforce_limit()
-  before = @draft.end()
-  @lists.end(edit @draft)
-  if edit @held_article is some(article) { article.position += @draft.end() - before }
+  (comma, conjunction) = @lists.end() else return
+  @draft.replace_byte(comma, conjunction)
+  @ledger = proof_only(@ledger.with_conjunction(comma, conjunction))
+  if edit @held_article is some(article) { article.position += conjunction.size - 1 }
 }
 
 // Gives up the choices that hold back too much. This also runs before a comma is settled, or the
@@ -192,6 +250,7 @@ fn Writer.end_list(edit self) {
 fn Writer.enforce_limit(edit self) {
   proved require @is_sound()
   claim @is_sound()
+  claim @ledger.scraps == old @ledger.scraps
 
   earliest = @draft.end() - @hold_limit
   if @held_article is some(article) and article.position < earliest {
@@ -207,48 +266,89 @@ fn Writer.count_guesses(edit self, count: Size) {
 
 // Writes visible text, after everything that was waiting for it.
 fn Writer.write_run(edit self, run: Str) {
-  proved require @is_sound()
-  claim @is_sound()
+  proved require @is_sound() and @has_heard() and is_run(run)
+  claim @is_sound() and @has_heard() and @input() == old @input() + run.bytes
 
   if @waiting_article.take() is some(article) { @write_article(article) }
-  @write_separator(run)
+  @settle_before_comma()
+  piece = @write_separator(run)
   @styles.begin(edit @draft)
   start = @draft.end()
   if @wants_capital { @write_capitalized(run) } else { @draft.add(run) }
+  @record(
+    :text,
+    proof_only(run.bytes),
+    proof_only(Piece { ..piece, shown: @draft.written[start..] }),
+  )
   @follow_word(start)
 }
 
-// Writes the comma and the gap that come before some visible text.
-fn Writer.write_separator(edit self, next: Str) {
+// This makes sure that a held article always comes after every held comma.
+fn Writer.settle_before_comma(edit self) {
   proved require @is_sound()
-  claim @is_sound()
+  claim @is_sound() and @ledger.scraps == old @ledger.scraps
+  claim if @lists.needs_comma() { @held_article is none }
 
-  if @lists.needs_comma() {
-    @settle_article(@draft.end())  // So a held article always comes after every held comma.
-    @enforce_limit()
+  if not @lists.needs_comma() { return }
+  @settle_article(@draft.end())
+  @enforce_limit()
+}
+
+// Writes the comma and the gap that come before some visible text, and returns them.
+fn Writer.write_separator(edit self, next: Str) -> ProofOnly<Piece> {
+  proved require @lists.has_commas_in(@draft)
+  claim @lists.has_commas_in(@draft)
+  claim result.separator == if (old @lists).needs_comma() { "," } else { "" }
+  claim rules.is_gap(result.gap)
+  claim @draft.written == old @draft.written + result.separator + result.gap
+  claim every comma in @lists.held_commas() {
+    (old @lists).held_commas().has(comma)
+      or (result.separator == "," and comma == old @draft.written.size)
+  }
+
+  needs_comma = @lists.needs_comma()
+  if needs_comma {
     @lists.write_comma(edit @draft)
     @gap = @gap.merge(:space)
   }
 
   @lists.note_text()
-  if @has_text { @draft.add(@gap.before(next).text) }
+  gap = if @has_text { @gap.before(next).text } else { "" }
+  @draft.add(gap)
   @has_text = true
   @gap = :nothing
+  proof_only(Piece { separator: if needs_comma { "," } else { "" }, gap, shown: "" })
 }
 
 fn Writer.write_article(edit self, article: WaitingArticle) {
-  proved require @is_sound()
-  claim @is_sound()
+  proved require @is_sound() and article.is_in(@requests)
+  claim @is_sound() and @input() == old @input()
 
   gap_after = replace(edit @gap, article.gap)
+  @requests = article.requests_before
   text = if article.wants_capital { "A" } else { "a" }
-  @write_separator(text)
+  @settle_before_comma()
+  piece = @write_separator(text)
   @styles.begin_earlier(article.styles, edit @draft)
   @draft.add(text)
   @styles.end_earlier(article.styles, edit @draft)
+  @record(:article, proof_only([Code.article.byte]), proof_only(Piece { ..piece, shown: text }))
   @settle_article(@draft.end())  // This article is the next word for any before it.
+  @ledger = proof_only(@ledger.with_article_held())
   @held_article = HeldArticle { position: @draft.end() - 1 }
   @gap = gap_after.merge(:space)
+  @requests = proof_only((old @requests)[article.requests_before.size + 1..])
+}
+
+// Adds the piece that has just been written to the ledger, which only takes one that keeps the
+// rules.
+fn Writer.record(edit self, kind: Kind, typed: ProofOnly<List<u8>>, piece: ProofOnly<Piece>) {
+  spec scrap = Scrap { requests: old @requests, kind, typed }
+
+  proved require keeps_words(scrap, piece)
+
+  @ledger = proof_only(@ledger.with_piece(scrap, piece))
+  @requests = proof_only([])
 }
 
 // Settles the held article, if its word ends in the text that's been written since a position.
@@ -256,6 +356,7 @@ fn Writer.follow_word(edit self, since: Size) {
   proved require @is_sound() and @draft.can_cut_at(since)
   proved require if @held_article is some(article) { article.position < since }
   claim @is_sound()
+  claim @ledger.scraps == old @ledger.scraps
 
   edit article = @held_article else return
   var at = since
@@ -271,6 +372,7 @@ fn Writer.follow_word(edit self, since: Size) {
 fn Writer.end_word(edit self) {
   proved require @is_sound()
   claim @is_sound()
+  claim @ledger.scraps == old @ledger.scraps
 
   if @held_article is some(article) and article.has_word { @settle_article(@draft.end()) }
 }
@@ -281,21 +383,39 @@ fn Writer.settle_article(edit self, word_end: Size) {
   proved require if @held_article is some(article) { article.position < word_end }
   claim @is_sound() and @held_article is none
   claim @draft.end() >= old @draft.end()
+  claim if (old @ledger).ends_with_new_article() { @ledger.ends_with_new_article() }
+  claim @ledger.scraps == old @ledger.scraps
 
   position = @held_article.take()?.position else return
   if word_end - position > @hold_limit { @count_guesses(1) }
   after = @draft.between(position + 1, word_end).first_bytes(@hold_limit)
-  if @english.article_for(after[words.start(after)..]) is :a { return }
-  is_capital = @draft.between(position, position + 1) == "A"
-  @draft.replace_byte(position, if is_capital { "An" } else { "an" })
+  if @english.article_for(after[words.start(after)..]) is :a {
+    @ledger =
+      proof_only(@ledger.with_article_settled(position, @draft.written[position..position + 1]))
+    return
+  }
+
+  text = if @draft.between(position, position + 1) == "A" { "An" } else { "an" }
+  @draft.replace_byte(position, text)
+  @ledger = proof_only(@ledger.with_article_settled(position, text))
 }
 
 fn Writer.write_capitalized(edit self, text: Str) {
+  claim (old @draft.written).is_prefix_of(@draft.written)
+  claim @draft.written[old @draft.written.size..] == text
+    or is_capitalized(text, @draft.written[old @draft.written.size..])
+
   start = words.start(text)
   @draft.add(text[..start])
   var rest = text[start..]
   first = rest.next_char() else return
   @draft.add_char(unicode.title_char(first))
   @draft.add(rest)
+  prove rules.has_capital_at(
+    text,
+    @draft.written[old @draft.written.size..],
+    start,
+    unicode.title_char(first),
+  )
   @wants_capital = false
 }
