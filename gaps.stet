@@ -1,6 +1,8 @@
 // The state table for breaks. Nothing is printed between two pieces of visible text until the
 // second one arrives, and a Gap sums up all that was requested in the meantime.
 
+import ./rules { begins_with_closing_mark }
+
 pub table Gap | strength: Int | text: Str {
   nothing     | 0             | ""
   loose       | 1             | ""  // A space from inside a list's end. It's printed only if `before` says so.
@@ -31,6 +33,9 @@ pub fn Gap.loosened(self) -> Gap {
 // Returns the gap to print before some visible text.
 pub fn Gap.before(self, text: Str) -> Gap {
   claim self is :loose or result == self
+  claim if self is :loose {
+    result == if begins_with_closing_mark(text) { Gap.nothing } else { Gap.space }
+  }
 
   if self is not :loose { return self }
   var rest = text

@@ -1,7 +1,8 @@
 // A record of all that a smoother has read and written, which is only kept for proofs. Its claims
 // are the rules, so there's no way to record prose that breaks one.
 
-import ./rules { Piece, Scrap, is_a, is_an, is_separator, keeps_words }
+import ./exceptions { Article }
+import ./rules { Piece, Scrap, depth_after, is_a, is_an, is_right, is_separator, last_kind }
 
 pub spec type Ledger {
   pub readonly scraps: List<Scrap> = [],
@@ -9,10 +10,15 @@ pub spec type Ledger {
   pub readonly held_article: Int? = none,  // The index of the article that isn't settled yet.
 }
   claim @scraps.size == @pieces.size
-  claim every at, scrap in @scraps { keeps_words(scrap, @pieces[at]) }
+  claim every at, scrap in @scraps { is_right(scrap, @pieces[at]) }
+  claim every at, scrap in @scraps { can_follow(@scraps[..at], scrap) }
   claim if @held_article is some(at) {
     0 <= at < @scraps.size and @scraps[at].kind is :article and is_a(@pieces[at].shown)
   }
+
+spec fn can_follow(earlier: [Scrap], scrap: Scrap) -> Bool {
+  scrap.follows == last_kind(earlier) and scrap.depth == depth_after(earlier)
+}
 
 pub spec fn Ledger.input(self) -> [u8] {
   opaque
@@ -58,7 +64,7 @@ pub spec fn Ledger.empty() -> Ledger {
 pub spec fn Ledger.with_piece(self, scrap: Scrap, piece: Piece) -> Ledger {
   opaque
 
-  require keeps_words(scrap, piece)
+  require can_follow(@scraps, scrap) and is_right(scrap, piece)
   claim result.scraps == @scraps + [scrap] and result.pieces == @pieces + [piece]
   claim result.input() == @input() + scrap.bytes() and result.output() == @output() + piece.bytes()
   claim result.held_article == @held_article and result.article_position() == @article_position()
@@ -119,20 +125,30 @@ pub spec fn Ledger.with_article_held(self) -> Ledger {
   Ledger { ..self, held_article: @pieces.size - 1 }
 }
 
-pub spec fn Ledger.with_article_settled(self, article: Int, text: [u8]) -> Ledger {
+pub spec fn Ledger.with_article_settled(self, position: Int, article: Article) -> Ledger {
   opaque
 
-  require @article_position() == article and (is_a(text) or is_an(text))
+  require @article_position() == position
   claim result.scraps == @scraps and result.input() == @input() and result.held_article is none
-  claim is_replaced(@output(), article, text, result.output())
-    and is_a(@output()[article..article + 1])
+  claim @output().get(position) is some('a' | 'A')
+  claim if article is :a {
+    result.output() == @output()
+  } else {
+    is_replaced(
+      @output(),
+      position,
+      if @output().get(position) == 'A' { "An" } else { "an" },
+      result.output(),
+    )
+  }
+
   claim if @ends_with_new_article() { result.ends_with_new_article() }
-  claim every position: Size {
-    if position < article and @has_comma_at(position) { result.has_comma_at(position) }
+  claim every comma: Size {
+    if comma < position and @has_comma_at(comma) { result.has_comma_at(comma) }
   }
 
   at = @held_article else never
-  piece = Piece { ..@pieces[at], shown: text }
+  piece = Piece { ..@pieces[at], shown: @pieces[at].shown + if article is :a { "" } else { "n" } }
   replacing(@pieces, at, piece)
   Ledger { ..self, pieces: @pieces.with_item_at(at, piece), held_article: none }
 }

@@ -46,14 +46,25 @@ pub spec fn Lists.has_commas_in(self, draft: Draft) -> Bool {
   every comma in @held_commas() { draft.holds_ascii_at(comma) }
 }
 
+// How many of the open lists have text in some item.
+pub spec fn Lists.started(self) -> Int {
+  @with_text + if @needs_comma() { 1 } else { 0 }
+}
+
 pub fn Lists.new(serial_comma: Bool) -> Lists { Lists { serial_comma } }
 
 pub fn Lists.depth(self) -> Size { @open.size }
 
-pub fn Lists.begin(edit self, conjunction: Conjunction) { @open.push(OpenList { conjunction }) }
+pub fn Lists.begin(edit self, conjunction: Conjunction) {
+  claim @started() == old @started() and @needs_comma() == old @needs_comma()
+
+  @open.push(OpenList { conjunction })
+}
 
 pub fn Lists.next_item(edit self) {
   require @depth() > 0
+  claim @started() == old @started()
+  claim @needs_comma() == (old @needs_comma() or @depth() == @started())
 
   @with_text = min(@with_text, @open.size - 1)
 }
@@ -61,6 +72,7 @@ pub fn Lists.next_item(edit self) {
 // Ends the innermost list. If it has a held comma, returns its position and what it turns into.
 pub fn Lists.end(edit self) -> (Size, Str)? {
   require @depth() > 0
+  claim @is_ended_from(old self)
 
   list = @open.remove(@open.size - 1)
   @with_text = min(@with_text, @open.size)
@@ -69,6 +81,12 @@ pub fn Lists.end(edit self) -> (Size, Str)? {
   @levels = proof_only(@levels[..@commas.size])
   is_serial = @serial_comma and list.items > 2
   (comma, if is_serial { list.conjunction.serial } else { list.conjunction.plain })
+}
+
+pub spec fn Lists.is_ended_from(self, before: Lists) -> Bool {
+  @depth() == before.depth() - 1
+    and @started() == min(before.started(), @depth())
+    and @needs_comma() == (before.needs_comma() and before.started() < before.depth())
 }
 
 // Whether visible text would now begin an item that isn't the first of its list.
@@ -89,6 +107,8 @@ pub fn Lists.write_comma(edit self, edit draft: Draft) {
 
 // Call this whenever visible text is written, after any comma that it needs.
 pub fn Lists.note_text(edit self) {
+  claim @depth() == @started() == old @depth() and not @needs_comma()
+
   for level in @with_text..@open.size {
     invariant every at, list in @open {
       list.items

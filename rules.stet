@@ -5,6 +5,8 @@
 
 import unicode
 import ./codes { Code, meanings }
+import ./gaps { Gap }
+import ./words
 
 // Stands for a call of `finish` in the input. No text has this byte.
 pub const passage_end: u8 = 255
@@ -12,7 +14,23 @@ pub const passage_end: u8 = 255
 pub type Kind = text | article | end
 
 // A run of the author's text, an article or a passage's end, and the requests that come before it.
-pub spec data Scrap { requests: List<u8>, kind: Kind, typed: List<u8> }
+pub spec data Scrap {
+  follows: Kind,  // The kind of the scrap before this one.
+  depth: Int,     // How many lists are open where it begins.
+  requests: List<u8>,
+  kind: Kind,
+  typed: List<u8>,
+}
+
+pub spec fn last_kind(scraps: [Scrap]) -> Kind { scraps.last()?.kind else :end }
+
+pub spec fn depth_after(scraps: [Scrap]) -> Int {
+  if scraps.last() is some(last) and last.kind is not :end {
+    asked(last.depth, last.requests).depth
+  } else {
+    0
+  }
+}
 
 pub spec fn Scrap.bytes(self) -> [u8] { @requests + @typed }
 
@@ -73,4 +91,97 @@ pub spec fn has_capital_at(typed: [u8], shown: [u8], at: Int, capital: Char) -> 
     and utf8_whole(typed, at)
     and Int(capital) == unicode.title_char_spec(utf8_point(typed, at))
     and shown == typed[..at] + "{capital}".bytes + typed[at + utf8_width(typed[at])..]
+}
+
+// What some neighboring requests come to.
+pub spec data Asked {
+  depth: Int,  // How many lists are open after them.
+  lowest: Int,  // How many of those have been open since before them, and so have text.
+  has_new_item: Bool = false,  // Whether they begin an item in one that has text.
+  space: Gap = :nothing,  // The space that they ask for, apart from any stronger break.
+  article_depth: Int? = none,  // The depth of the article that they leave waiting.
+}
+
+pub spec fn asked(depth: Int, requests: [u8]) -> Asked {
+  opaque
+
+  claim result.space is :nothing | :loose | :space and result.lowest <= result.depth
+
+  last = requests.last() else return Asked { depth, lowest: depth }
+  asked(depth, requests[..requests.size - 1]).then(last)
+}
+
+pub spec fn Asked.then(self, request: u8) -> Asked {
+  outer_article = if @article_depth == @depth { none } else { @article_depth }
+  is_in_old_list = @depth == @lowest
+  match meanings[request] {
+    :code(:article) => Asked { ..self, article_depth: @depth }
+    :code(:list | :choice) => Asked { ..self, depth: @depth + 1 }
+    :code(:item) if @depth > 0 => Asked {
+      ..self,
+      has_new_item: @has_new_item or is_in_old_list,
+      article_depth: outer_article,
+    }
+    :code(:end_list) if @depth > 0 => Asked {
+      depth: @depth - 1,
+      lowest: min(@lowest, @depth - 1),
+      has_new_item: @has_new_item and not is_in_old_list,
+      space: if @space is :nothing { :nothing } else { :loose },
+      article_depth: outer_article,
+    }
+    :space | :code(:item) => Asked { ..self, space: :space }
+    else => self
+  }
+}
+
+// Whether this is the first text of an item, in a list where an earlier item has text.
+pub spec fn Scrap.begins_item(self) -> Bool {
+  @kind is not :end and asked(@depth, @requests).has_new_item
+}
+
+// There's one separator between two items that have text, however many empty ones come between
+// them, and there's none anywhere else.
+pub spec fn joins_items(scrap: Scrap, piece: Piece) -> Bool {
+  (piece.separator != "") == scrap.begins_item()
+}
+
+pub spec fn strongest(depth: Int, requests: [u8]) -> Gap {
+  opaque
+
+  if requests.has(Code.paragraph.byte) or requests.count_of('\n') > 1 { return :paragraph }
+  if requests.count_of('\n') == 1 { return :newline }
+  if requests.has(Code.line.byte) { :line } else { asked(depth, requests).space }
+}
+
+// All the breaks that are requested between two pieces of text give one, the strongest.
+pub spec fn collapses_breaks(scrap: Scrap, piece: Piece) -> Bool {
+  if scrap.follows is :end { return piece.gap == "" }
+  needs_space = scrap.begins_item() or scrap.follows is :article
+  piece.gap == match strongest(scrap.depth, scrap.requests) {
+    :paragraph => "\n\n"
+    :line | :newline => "\n"
+    :space => " "
+    :loose if scrap.kind is not :end and not begins_with_closing_mark(scrap.typed) => " "
+    :loose | :nothing => if needs_space { " " } else { "" }
+  }
+}
+
+pub spec fn begins_with_closing_mark(text: [u8]) -> Bool {
+  words.char_at(text, 0) is some('.' | ',' | ';' | ':' | '!' | '?' | ')' | ']' | '”' | '…')
+}
+
+// An article that text follows is never dropped. It's a scrap of its own.
+pub spec fn keeps_articles(scrap: Scrap) -> Bool {
+  if scrap.kind is :text {
+    asked(scrap.depth, scrap.requests).article_depth is none
+  } else {
+    scrap.follows is not :article
+  }
+}
+
+pub spec fn is_right(scrap: Scrap, piece: Piece) -> Bool {
+  keeps_words(scrap, piece)
+    and joins_items(scrap, piece)
+    and collapses_breaks(scrap, piece)
+    and keeps_articles(scrap)
 }

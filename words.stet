@@ -49,7 +49,7 @@ inline fn find_char(text: Str, is_sought: pure fn(Char) -> Bool) -> Size {
 }
 
 // The character that begins at a position, if one does.
-spec fn char_at(text: [u8], at: Int) -> Char? {
+pub spec fn char_at(text: [u8], at: Int) -> Char? {
   if 0 <= at < text.size and utf8_whole(text, at) {
     Char.of(u32(utf8_point(text, at)))
   } else {

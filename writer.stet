@@ -11,7 +11,7 @@ import ./limits { out_of_room }
 import ./lists { Lists }
 import ./prose { Prose }
 import ./rules {
-  Kind, Piece, Scrap, are_requests, is_capitalized, is_run, keeps_words, passage_end,
+  Asked, Kind, Piece, Scrap, are_requests, asked, is_capitalized, is_run, passage_end, strongest,
 }
 import ./runs
 import ./styles { Stack, Styles }
@@ -25,10 +25,6 @@ type WaitingArticle {
   styles: Stack,
   list_depth: Size,
   requests_before: ProofOnly<List<u8>>,
-}
-
-spec fn WaitingArticle.is_in(self, requests: [u8]) -> Bool {
-  (@requests_before + [Code.article.byte]).is_prefix_of(requests)
 }
 
 // An "a" in the draft, which may still need its "n".
@@ -69,7 +65,72 @@ pub spec fn Writer.is_sound(self) -> Bool {
 
 // Whether the state sums up the requests that are waiting for text.
 pub spec fn Writer.has_heard(self) -> Bool {
-  if @waiting_article is some(article) { article.is_in(@requests) }
+  all = @asked()
+  gap = strongest(@first_depth(), @requests)
+  @lists.depth() == all.depth
+    and @lists.started() == all.lowest
+    and @lists.needs_comma() == all.has_new_item
+    and rules.last_kind(@ledger.scraps) == (if @has_text { Kind.text } else { Kind.end })
+    and if @waiting_article is some(article) {
+      @gap.merge(article.gap) == gap and article.splits(@first_depth(), @requests, @gap)
+    } else {
+      @gap == gap and all.article_depth is none
+    }
+}
+
+// Whether this is the last article in the requests, and its item hasn't ended since.
+spec fn WaitingArticle.splits(self, depth: Int, requests: [u8], gap_after: Gap) -> Bool {
+  if not (@requests_before + [Code.article.byte]).is_prefix_of(requests) { return false }
+  requests_after = requests[@requests_before.size + 1..]
+  all = asked(depth, requests)
+  before = asked(depth, @requests_before)
+  after = asked(@list_depth, requests_after)
+  gap_before = strongest(depth, @requests_before)
+  (@gap == gap_before or @gap == gap_before.loosened())
+    and gap_after == strongest(@list_depth, requests_after)
+    and all.article_depth == before.depth
+    and before.depth == @list_depth
+    and before.lowest == all.lowest
+    and before.has_new_item == all.has_new_item
+    and after == Asked { depth: all.depth, lowest: @list_depth, space: after.space }
+}
+
+// Whether the state has what a run of text needs to know, and no article has to come first.
+spec fn Writer.is_ready_for_text(self) -> Bool {
+  all = @asked()
+  @lists.depth() == all.depth
+    and @lists.needs_comma() == all.has_new_item
+    and @has_text == (rules.last_kind(@ledger.scraps) is not :end)
+    and @gap == strongest(@first_depth(), @requests)
+      .merge(if rules.last_kind(@ledger.scraps) is :article { :space } else { :nothing })
+    and all.article_depth is none
+    and @waiting_article is none
+}
+
+spec fn Writer.first_depth(self) -> Int { rules.depth_after(@ledger.scraps) }
+
+spec fn Writer.asked(self) -> Asked { asked(@first_depth(), @requests) }
+
+proof fn no_requests(depth: Int) {
+  claim asked(depth, []) == Asked { depth, lowest: depth } and strongest(depth, []) is :nothing
+}
+
+proof fn one_more_request(depth: Int, requests: [u8], byte: u8) {
+  claim asked(depth, requests + [byte]) == asked(depth, requests).then(byte)
+  claim strongest(depth, requests + [byte])
+    == next_gap(strongest(depth, requests), asked(depth, requests).depth, byte)
+}
+
+spec fn next_gap(gap: Gap, depth: Int, request: u8) -> Gap {
+  match codes.meanings[request] {
+    :space => gap.merge(:space)
+    :newline => gap.merge(:newline)
+    :code(:line) => gap.merge(:line)
+    :code(:paragraph) => gap.merge(:paragraph)
+    :code(:item) if depth <= 0 => gap.merge(:space)
+    :code(:end_list) if depth > 0 => gap.loosened()
+    else => gap
+  }
 }
 
 pub spec fn Writer.input(self) -> [u8] { @ledger.input() + @requests }
@@ -101,6 +162,7 @@ pub fn Writer.finish(edit self, edit out: Prose) {
   gap = if @has_text { @gap.text } else { "" }
   @draft.add(gap)
   @record(:end, proof_only([passage_end]), proof_only(Piece { separator: "", gap, shown: "" }))
+  proof no_requests(0)
   @has_text = false
   @wants_capital = false
   @gap = :nothing
@@ -146,6 +208,16 @@ pub fn Writer.read_block(edit self, block: Str) {
 fn Writer.read_request(edit self, byte: u8) {
   proved require @is_sound() and @has_heard() and not rules.is_visible(byte)
   claim @is_sound() and @has_heard() and @input() == old @input() + [byte]
+
+  proof {
+    one_more_request(@first_depth(), @requests, byte)
+    no_requests(@lists.depth())
+    if @waiting_article is some(article) {
+      after = article.requests_before.size + 1
+      one_more_request(article.list_depth, @requests[after..], byte)
+      prove (@requests + [byte])[after..] == @requests[after..] + [byte]
+    }
+  }
 
   match codes.meanings[byte] {
     :text => never
@@ -235,7 +307,7 @@ fn Writer.end_list(edit self) {
   require @lists.depth() > 0
   proved require @is_sound()
   claim @is_sound()
-  claim @lists.depth() == old @lists.depth() - 1
+  claim @lists.is_ended_from(old @lists)
   claim @ledger.scraps == old @ledger.scraps
 
   @enforce_limit()
@@ -269,7 +341,15 @@ fn Writer.write_run(edit self, run: Str) {
   proved require @is_sound() and @has_heard() and is_run(run)
   claim @is_sound() and @has_heard() and @input() == old @input() + run.bytes
 
-  if @waiting_article.take() is some(article) { @write_article(article) }
+  @write_waiting_article()
+  @write_text(run)
+}
+
+fn Writer.write_text(edit self, run: Str) {
+  proved require @is_sound() and @is_ready_for_text() and is_run(run)
+  claim @is_sound() and @has_heard() and @input() == old @input() + run.bytes
+
+  proof no_requests(@lists.depth())
   @settle_before_comma()
   piece = @write_separator(run)
   @styles.begin(edit @draft)
@@ -299,7 +379,17 @@ fn Writer.write_separator(edit self, next: Str) -> ProofOnly<Piece> {
   proved require @lists.has_commas_in(@draft)
   claim @lists.has_commas_in(@draft)
   claim result.separator == if (old @lists).needs_comma() { "," } else { "" }
-  claim rules.is_gap(result.gap)
+  claim result.gap
+    == if old @has_text {
+      (if (old @lists).needs_comma() { (old @gap).merge(:space) } else { old @gap }).before(
+        next
+      ).text
+    } else {
+      ""
+    }
+
+  claim @lists.depth() == @lists.started() == old @lists.depth() and not @lists.needs_comma()
+  claim @has_text and @gap is :nothing
   claim @draft.written == old @draft.written + result.separator + result.gap
   claim every comma in @lists.held_commas() {
     (old @lists).held_commas().has(comma)
@@ -320,10 +410,11 @@ fn Writer.write_separator(edit self, next: Str) -> ProofOnly<Piece> {
   proof_only(Piece { separator: if needs_comma { "," } else { "" }, gap, shown: "" })
 }
 
-fn Writer.write_article(edit self, article: WaitingArticle) {
-  proved require @is_sound() and article.is_in(@requests)
-  claim @is_sound() and @input() == old @input()
+fn Writer.write_waiting_article(edit self) {
+  proved require @is_sound() and @has_heard()
+  claim @is_sound() and @is_ready_for_text() and @input() == old @input()
 
+  article = @waiting_article.take() else return
   gap_after = replace(edit @gap, article.gap)
   @requests = article.requests_before
   text = if article.wants_capital { "A" } else { "a" }
@@ -343,9 +434,15 @@ fn Writer.write_article(edit self, article: WaitingArticle) {
 // Adds the piece that has just been written to the ledger, which only takes one that keeps the
 // rules.
 fn Writer.record(edit self, kind: Kind, typed: ProofOnly<List<u8>>, piece: ProofOnly<Piece>) {
-  spec scrap = Scrap { requests: old @requests, kind, typed }
+  spec scrap = Scrap {
+    follows: rules.last_kind(old @ledger.scraps),
+    depth: old @first_depth(),
+    requests: old @requests,
+    kind,
+    typed,
+  }
 
-  proved require keeps_words(scrap, piece)
+  proved require rules.is_right(scrap, piece)
 
   @ledger = proof_only(@ledger.with_piece(scrap, piece))
   @requests = proof_only([])
@@ -389,15 +486,11 @@ fn Writer.settle_article(edit self, word_end: Size) {
   position = @held_article.take()?.position else return
   if word_end - position > @hold_limit { @count_guesses(1) }
   after = @draft.between(position + 1, word_end).first_bytes(@hold_limit)
-  if @english.article_for(after[words.start(after)..]) is :a {
-    @ledger =
-      proof_only(@ledger.with_article_settled(position, @draft.written[position..position + 1]))
-    return
-  }
-
-  text = if @draft.between(position, position + 1) == "A" { "An" } else { "an" }
-  @draft.replace_byte(position, text)
-  @ledger = proof_only(@ledger.with_article_settled(position, text))
+  article = @english.article_for(after[words.start(after)..])
+  @ledger = proof_only(@ledger.with_article_settled(position, article))
+  if article is :a { return }
+  is_capital = @draft.between(position, position + 1)[0] == 'A'
+  @draft.replace_byte(position, if is_capital { "An" } else { "an" })
 }
 
 fn Writer.write_capitalized(edit self, text: Str) {
