@@ -43,10 +43,13 @@ spec fn offset(pieces: [Piece], at: Int) -> Int {
   printed(pieces[..at]).size
 }
 
-pub spec fn Ledger.has_comma_at(self, position: Int) -> Bool {
+// Whether a position has the comma before the latest item of the list at this level.
+pub spec fn Ledger.has_comma_at(self, position: Int, level: Int) -> Bool {
   opaque
 
-  any at in 0..@pieces.size { is_comma(@pieces, at, position) }
+  any at in 0..@pieces.size {
+    is_comma(@pieces, at, position) and rules.begins_latest_item(@scraps, at, level)
+  }
 }
 
 spec fn is_comma(pieces: [Piece], at: Int, position: Int) -> Bool {
@@ -68,20 +71,24 @@ pub spec fn Ledger.with_piece(self, scrap: Scrap, piece: Piece) -> Ledger {
   claim result.scraps == @scraps + [scrap] and result.pieces == @pieces + [piece]
   claim result.input() == @input() + scrap.bytes() and result.output() == @output() + piece.bytes()
   claim result.held_article == @held_article and result.article_position() == @article_position()
-  claim every position: Size {
-    if @has_comma_at(position) { result.has_comma_at(position) }
+  claim every position: Size, level: Size {
+    if @has_comma_at(position, level) and scrap.stays_in_item(level) {
+      result.has_comma_at(position, level)
+    }
   }
 
-  claim if piece.separator == "," { result.has_comma_at(@output().size) }
+  claim if piece.separator == "," {
+    result.has_comma_at(@output().size, rules.asked(scrap.depth, scrap.requests).lowest - 1)
+  }
 
   appending(@pieces, piece)
   Ledger { ..self, scraps: @scraps + [scrap], pieces: @pieces + [piece] }
 }
 
-pub spec fn Ledger.with_conjunction(self, comma: Int, text: [u8]) -> Ledger {
+pub spec fn Ledger.with_conjunction(self, comma: Int, level: Int, text: [u8]) -> Ledger {
   opaque
 
-  require @has_comma_at(comma) and is_separator(text)
+  require @has_comma_at(comma, level) and is_separator(text)
   claim result.scraps == @scraps and result.input() == @input()
   claim is_replaced(@output(), comma, text, result.output())
   claim if @article_position() is some(article) {
@@ -90,8 +97,8 @@ pub spec fn Ledger.with_conjunction(self, comma: Int, text: [u8]) -> Ledger {
     result.article_position() is none
   }
 
-  claim every position: Size {
-    if position < comma and @has_comma_at(position) { result.has_comma_at(position) }
+  claim every position: Size, outer: Size {
+    if position < comma and @has_comma_at(position, outer) { result.has_comma_at(position, outer) }
   }
 
   at = range_list(0, @pieces.size).first_where(each => is_comma(@pieces, each, comma)) else never
@@ -115,11 +122,13 @@ pub spec fn Ledger.with_article_held(self) -> Ledger {
   require @ends_with_new_article()
   claim result.scraps == @scraps and result.input() == @input() and result.output() == @output()
   claim result.article_position() == @output().size - 1 and @output().last() is some('a' | 'A')
-  claim every position: Size {
-    if @has_comma_at(position) { position < @output().size - 1 }
+  claim every position: Size, level: Size {
+    if @has_comma_at(position, level) { position < @output().size - 1 }
   }
 
-  claim every position: Size { result.has_comma_at(position) == @has_comma_at(position) }
+  claim every position: Size, level: Size {
+    result.has_comma_at(position, level) == @has_comma_at(position, level)
+  }
 
   replacing(@pieces, @pieces.size - 1, @pieces[@pieces.size - 1])
   Ledger { ..self, held_article: @pieces.size - 1 }
@@ -143,8 +152,8 @@ pub spec fn Ledger.with_article_settled(self, position: Int, article: Article) -
   }
 
   claim if @ends_with_new_article() { result.ends_with_new_article() }
-  claim every comma: Size {
-    if comma < position and @has_comma_at(comma) { result.has_comma_at(comma) }
+  claim every comma: Size, level: Size {
+    if comma < position and @has_comma_at(comma, level) { result.has_comma_at(comma, level) }
   }
 
   at = @held_article else never

@@ -26,7 +26,9 @@ pub type Lists {
   // The positions of the held commas, oldest first. A list with two items or more has one, unless
   // it was given up, and then so were all older ones. So the last is the innermost such list's.
   commas: Deque<Size> = Deque(),
-  levels: ProofOnly<List<Size>> = proof_only([]),  // For each of those, its list's index in `open`.
+
+  // For each of those, its list's index in `open`.
+  pub readonly levels: ProofOnly<List<Size>> = proof_only([]),
 }
   claim @with_text <= @open.size
   claim every level, list in @open {
@@ -125,7 +127,11 @@ pub fn Lists.note_text(edit self) {
   @with_text = @open.size
 }
 
-pub fn Lists.oldest_comma(self) -> Size? { try @commas.first() }
+pub fn Lists.oldest_comma(self) -> Size? {
+  claim result == @held_commas().first()
+
+  try @commas.first()
+}
 
 // Leaves the held commas before a position as they are, and returns how many there were.
 pub fn Lists.give_up_before(edit self, position: Int) -> Size {

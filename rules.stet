@@ -145,6 +145,19 @@ pub spec fn joins_items(scrap: Scrap, piece: Piece) -> Bool {
   (piece.separator != "") == scrap.begins_item()
 }
 
+// Whether the list at this level (the outermost is 0) stays open, and gets no new item.
+pub spec fn Scrap.stays_in_item(self, level: Int) -> Bool {
+  @kind is not :end and level < asked(@depth, @requests).lowest - if @begins_item() { 1 } else { 0 }
+}
+
+// Whether a scrap begins an item that may yet turn out to be the last of its list.
+pub spec fn begins_latest_item(scraps: [Scrap], at: Int, level: Int) -> Bool {
+  0 <= at < scraps.size
+    and scraps[at].begins_item()
+    and asked(scraps[at].depth, scraps[at].requests).lowest == level + 1
+    and every later in at + 1..scraps.size { scraps[later].stays_in_item(level) }
+}
+
 pub spec fn strongest(depth: Int, requests: [u8]) -> Gap {
   opaque
 

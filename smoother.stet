@@ -70,6 +70,7 @@ pub fn Smoother.new(take options: Options = Options {}) -> Smoother {
 // Takes the next fragment, and adds the prose that's now settled to `out`.
 pub fn Smoother.push(edit self, fragment: Str, edit out: Prose) {
   claim @held() <= @hold_limit and @hold_limit == old @hold_limit
+  claim @held() == 0 or @writer.is_unsettled_at(@output().size)
   claim @input() == old @input() + fragment.bytes
   claim grow_alike(old @output(), @output(), old out.text, out.text)
   claim if (old out).has_sound_marks() { out.has_sound_marks() }

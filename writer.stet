@@ -51,9 +51,8 @@ pub type Writer {
 // Whether the ledger has just what's been written, and agrees on where the placeholders are.
 pub spec fn Writer.is_sound(self) -> Bool {
   @ledger.output() == @draft.written
-    and are_requests(@requests)
     and @lists.has_commas_in(@draft)
-    and (every comma in @lists.held_commas() { @ledger.has_comma_at(comma) })
+    and (every at, comma in @lists.held_commas() { @ledger.has_comma_at(comma, @lists.levels[at]) })
     and if @held_article is some(article) {
       @ledger.article_position() == Int(article.position)
         and @draft.holds_ascii_at(article.position)
@@ -67,7 +66,8 @@ pub spec fn Writer.is_sound(self) -> Bool {
 pub spec fn Writer.has_heard(self) -> Bool {
   all = @asked()
   gap = strongest(@first_depth(), @requests)
-  @lists.depth() == all.depth
+  are_requests(@requests)
+    and @lists.depth() == all.depth
     and @lists.started() == all.lowest
     and @lists.needs_comma() == all.has_new_item
     and rules.last_kind(@ledger.scraps) == (if @has_text { Kind.text } else { Kind.end })
@@ -98,13 +98,22 @@ spec fn WaitingArticle.splits(self, depth: Int, requests: [u8], gap_after: Gap) 
 // Whether the state has what a run of text needs to know, and no article has to come first.
 spec fn Writer.is_ready_for_text(self) -> Bool {
   all = @asked()
-  @lists.depth() == all.depth
+  are_requests(@requests)
+    and @lists.depth() == all.depth
     and @lists.needs_comma() == all.has_new_item
     and @has_text == (rules.last_kind(@ledger.scraps) is not :end)
     and @gap == strongest(@first_depth(), @requests)
       .merge(if rules.last_kind(@ledger.scraps) is :article { :space } else { :nothing })
+    and (not all.has_new_item or @lists.started() == all.lowest)
+    and (every level in @lists.levels { level < all.lowest })
     and all.article_depth is none
     and @waiting_article is none
+}
+
+// Whether the byte at a position is a comma or an article that later text could still change.
+pub spec fn Writer.is_unsettled_at(self, position: Int) -> Bool {
+  @ledger.article_position() == position
+    or any level in 0..@asked().lowest { @ledger.has_comma_at(position, level) }
 }
 
 spec fn Writer.first_depth(self) -> Int { rules.depth_after(@ledger.scraps) }
@@ -172,10 +181,10 @@ pub fn Writer.finish(edit self, edit out: Prose) {
 pub fn Writer.held(self) -> Size { @draft.size() }
 
 pub fn Writer.release(edit self, edit out: Prose) {
-  proved require @is_sound()
-  claim @is_sound()
+  proved require @is_sound() and @has_heard()
+  claim @is_sound() and @has_heard()
   claim if (old out).has_sound_marks() { out.has_sound_marks() }
-  claim @held() <= @hold_limit
+  claim @held() <= @hold_limit and (@held() == 0 or @is_unsettled_at(@output().size))
   claim @ledger.scraps == old @ledger.scraps
   claim grow_alike(old @output(), @output(), old out.text, out.text)
 
@@ -207,7 +216,8 @@ pub fn Writer.read_block(edit self, block: Str) {
 
 fn Writer.read_request(edit self, byte: u8) {
   proved require @is_sound() and @has_heard() and not rules.is_visible(byte)
-  claim @is_sound() and @has_heard() and @input() == old @input() + [byte]
+  claim @is_sound() and @input() == old @input() + [byte]
+  claim @has_heard() by { cases codes.meanings[byte], old @waiting_article is none }
 
   proof {
     one_more_request(@first_depth(), @requests, byte)
@@ -311,9 +321,10 @@ fn Writer.end_list(edit self) {
   claim @ledger.scraps == old @ledger.scraps
 
   @enforce_limit()
+  spec levels = @lists.levels
   (comma, conjunction) = @lists.end() else return
   @draft.replace_byte(comma, conjunction)
-  @ledger = proof_only(@ledger.with_conjunction(comma, conjunction))
+  @ledger = proof_only(@ledger.with_conjunction(comma, levels[levels.size - 1], conjunction))
   if edit @held_article is some(article) { article.position += conjunction.size - 1 }
 }
 
@@ -391,9 +402,15 @@ fn Writer.write_separator(edit self, next: Str) -> ProofOnly<Piece> {
   claim @lists.depth() == @lists.started() == old @lists.depth() and not @lists.needs_comma()
   claim @has_text and @gap is :nothing
   claim @draft.written == old @draft.written + result.separator + result.gap
-  claim every comma in @lists.held_commas() {
-    (old @lists).held_commas().has(comma)
-      or (result.separator == "," and comma == old @draft.written.size)
+  claim every at, comma in @lists.held_commas() {
+    level = @lists.levels[at]
+    if result.separator == "," and at == @lists.levels.size - 1 {
+      comma == old @draft.written.size and level == old @lists.started() - 1
+    } else {
+      (old @lists).held_commas().get(at) == comma
+        and (old @lists).levels.get(at) == level
+        and level < old @lists.started() - result.separator.size
+    }
   }
 
   needs_comma = @lists.needs_comma()
