@@ -9,6 +9,9 @@ import ./gaps { Gap }
 import ./ledger { Ledger }
 import ./limits { out_of_room }
 import ./lists { Lists }
+import ./proofs/requests {
+  after_article, is_split, next_gap, no_requests, one_more_request, split_begins, split_goes_on,
+}
 import ./prose { Prose }
 import ./rules {
   Asked, Kind, Piece, Scrap, are_requests, asked, is_capitalized, is_run, passage_end, strongest,
@@ -64,35 +67,32 @@ pub spec fn Writer.is_sound(self) -> Bool {
 
 // Whether the state sums up the requests that are waiting for text.
 pub spec fn Writer.has_heard(self) -> Bool {
-  all = @asked()
-  gap = strongest(@first_depth(), @requests)
   are_requests(@requests)
-    and @lists.depth() == all.depth
-    and @lists.started() == all.lowest
-    and @lists.needs_comma() == all.has_new_item
+    and @nesting() == Asked { ..@asked(), space: :nothing }
+    and @whole_gap() == strongest(@first_depth(), @requests)
     and rules.last_kind(@ledger.scraps) == (if @has_text { Kind.text } else { Kind.end })
-    and if @waiting_article is some(article) {
-      @gap.merge(article.gap) == gap and article.splits(@first_depth(), @requests, @gap)
-    } else {
-      @gap == gap and all.article_depth is none
-    }
+    and if @waiting_article is some(article) { article.splits(@first_depth(), @requests, @gap) }
 }
 
-// Whether this is the last article in the requests, and its item hasn't ended since.
+spec fn Writer.nesting(self) -> Asked {
+  Asked {
+    depth: @lists.depth(),
+    lowest: @lists.started(),
+    has_new_item: @lists.needs_comma(),
+    article_depth: @waiting_article?.list_depth,
+  }
+}
+
+// The gap that there would be if the waiting article were dropped.
+spec fn Writer.whole_gap(self) -> Gap { @gap.merge(@waiting_article?.gap else :nothing) }
+
+// Whether this article has the breaks from its own side of the requests.
 spec fn WaitingArticle.splits(self, depth: Int, requests: [u8], gap_after: Gap) -> Bool {
-  if not (@requests_before + [Code.article.byte]).is_prefix_of(requests) { return false }
-  requests_after = requests[@requests_before.size + 1..]
-  all = asked(depth, requests)
-  before = asked(depth, @requests_before)
-  after = asked(@list_depth, requests_after)
   gap_before = strongest(depth, @requests_before)
-  (@gap == gap_before or @gap == gap_before.loosened())
-    and gap_after == strongest(@list_depth, requests_after)
-    and all.article_depth == before.depth
-    and before.depth == @list_depth
-    and before.lowest == all.lowest
-    and before.has_new_item == all.has_new_item
-    and after == Asked { depth: all.depth, lowest: @list_depth, space: after.space }
+  is_split(depth, @requests_before, requests)
+    and asked(depth, requests).article_depth == Int(@list_depth)
+    and (@gap == gap_before or @gap == gap_before.loosened())
+    and gap_after == strongest(@list_depth, after_article(@requests_before, requests))
 }
 
 // Whether the state has what a run of text needs to know, and no article has to come first.
@@ -119,28 +119,6 @@ pub spec fn Writer.is_unsettled_at(self, position: Int) -> Bool {
 spec fn Writer.first_depth(self) -> Int { rules.depth_after(@ledger.scraps) }
 
 spec fn Writer.asked(self) -> Asked { asked(@first_depth(), @requests) }
-
-proof fn no_requests(depth: Int) {
-  claim asked(depth, []) == Asked { depth, lowest: depth } and strongest(depth, []) is :nothing
-}
-
-proof fn one_more_request(depth: Int, requests: [u8], byte: u8) {
-  claim asked(depth, requests + [byte]) == asked(depth, requests).then(byte)
-  claim strongest(depth, requests + [byte])
-    == next_gap(strongest(depth, requests), asked(depth, requests).depth, byte)
-}
-
-spec fn next_gap(gap: Gap, depth: Int, request: u8) -> Gap {
-  match codes.meanings[request] {
-    :space => gap.merge(:space)
-    :newline => gap.merge(:newline)
-    :code(:line) => gap.merge(:line)
-    :code(:paragraph) => gap.merge(:paragraph)
-    :code(:item) if depth <= 0 => gap.merge(:space)
-    :code(:end_list) if depth > 0 => gap.loosened()
-    else => gap
-  }
-}
 
 pub spec fn Writer.input(self) -> [u8] { @ledger.input() + @requests }
 
@@ -217,15 +195,34 @@ pub fn Writer.read_block(edit self, block: Str) {
 fn Writer.read_request(edit self, byte: u8) {
   proved require @is_sound() and @has_heard() and not rules.is_visible(byte)
   claim @is_sound() and @input() == old @input() + [byte]
-  claim @has_heard() by { cases codes.meanings[byte], old @waiting_article is none }
+  claim @has_heard()
 
   proof {
     one_more_request(@first_depth(), @requests, byte)
     no_requests(@lists.depth())
+    split_begins(@first_depth(), @requests)
     if @waiting_article is some(article) {
-      after = article.requests_before.size + 1
-      one_more_request(article.list_depth, @requests[after..], byte)
-      prove (@requests + [byte])[after..] == @requests[after..] + [byte]
+      split_goes_on(@first_depth(), article.requests_before, @requests, byte)
+    }
+  }
+
+  @act_on(byte)
+  @requests = proof_only(@requests + [byte])
+}
+
+fn Writer.act_on(edit self, byte: u8) {
+  proved require @is_sound() and not rules.is_visible(byte)
+  claim @is_sound() and @ledger.scraps == old @ledger.scraps
+  claim @nesting() == Asked { ..(old self).nesting().then(byte), space: :nothing }
+  claim @whole_gap() == next_gap(old @whole_gap(), old @lists.depth(), byte)
+  claim if @waiting_article is some(now) {
+    if byte == Code.article.byte {
+      now.requests_before == @requests and now.gap == old @whole_gap() and @gap is :nothing
+    } else {
+      old @waiting_article is some(was)
+        and now.requests_before == was.requests_before
+        and (now.gap == was.gap or now.gap == was.gap.loosened())
+        and @gap == next_gap(old @gap, old @lists.depth(), byte)
     }
   }
 
@@ -235,8 +232,6 @@ fn Writer.read_request(edit self, byte: u8) {
     :newline => @request_gap(:newline)
     :code(code) => @obey(code)
   }
-
-  @requests = proof_only(@requests + [byte])
 }
 
 fn Writer.obey(edit self, code: Code) {
@@ -445,7 +440,7 @@ fn Writer.write_waiting_article(edit self) {
   @ledger = proof_only(@ledger.with_article_held())
   @held_article = HeldArticle { position: @draft.end() - 1 }
   @gap = gap_after.merge(:space)
-  @requests = proof_only((old @requests)[article.requests_before.size + 1..])
+  @requests = proof_only(after_article(article.requests_before, old @requests))
 }
 
 // Adds the piece that has just been written to the ledger, which only takes one that keeps the
