@@ -1,20 +1,99 @@
 // A record of all that a smoother has read and written, which is only kept for proofs. Its claims
 // are the rules, so there's no way to record prose that breaks one.
 
+import ./english { English }
 import ./exceptions { Article }
-import ./rules { Piece, Scrap, depth_after, is_a, is_an, is_right, is_separator, last_kind }
+import ./rules {
+  Ending, Piece, Scrap, depth_after, ending_needed, is_a, is_right, is_separator, last_kind, suits,
+}
+
+pub spec data Setup { english: English?, hold_limit: Int }
 
 pub spec type Ledger {
+  pub readonly setup: Setup,
   pub readonly scraps: List<Scrap> = [],
   pub readonly pieces: List<Piece> = [],
   pub readonly held_article: Int? = none,  // The index of the article that isn't settled yet.
+
+  // What the next scrap has to end, since an article has been settled as if it does.
+  pub readonly promised: Ending = :nothing,
 }
   claim @scraps.size == @pieces.size
   claim every at, scrap in @scraps { is_right(scrap, @pieces[at]) }
   claim every at, scrap in @scraps { can_follow(@scraps[..at], scrap) }
-  claim if @held_article is some(at) {
-    0 <= at < @scraps.size and @scraps[at].kind is :article and is_a(@pieces[at].shown)
+  // Each settled article suits its word. One is only the last scrap while its text is being
+  // written.
+  claim every at in 0..@scraps.size - 1 {
+    if @scraps[at].kind is :article and @held_article != at {
+      is_chosen_well(@setup, @scraps, @pieces, @promised, at)
+    }
   }
+  claim if last_kind(@scraps) is :article { is_a(@pieces[@pieces.size - 1].shown) }
+  claim if @held_article is some(at) {
+    0 <= at < @scraps.size
+      and @scraps[at].kind is :article
+      and is_a(@pieces[at].shown)
+      and is_one_phrase(@scraps, at + 1, phrase_end(@scraps, at))
+  }
+
+// Whether the article at an index suits the prose after it, and all of its word was seen.
+spec fn is_chosen_well(
+  setup: Setup,
+  scraps: [Scrap],
+  pieces: [Piece],
+  promised: Ending,
+  at: Int,
+) -> Bool {
+  opaque
+
+  any end in at + 1..=scraps.size { is_chosen_by(setup, scraps, pieces, promised, at, end) }
+}
+
+spec fn is_chosen_by(
+  setup: Setup,
+  scraps: [Scrap],
+  pieces: [Piece],
+  promised: Ending,
+  at: Int,
+  end: Int,
+) -> Bool {
+  if not (0 <= at < end <= scraps.size == pieces.size) { return false }
+  prose = printed(pieces[at + 1..end])
+  next = if end < scraps.size { scraps[end].ending() } else { promised }
+  is_one_phrase(scraps, at + 1, end)
+    and ending_needed(prose, setup.hold_limit).rank <= next.rank
+    and setup.english is some(english)
+    and suits(if is_a(pieces[at].shown) { :a } else { :an }, prose, english, setup.hold_limit)
+}
+
+spec fn is_one_phrase(scraps: [Scrap], from: Int, to: Int) -> Bool {
+  0 <= from <= to <= scraps.size and every at in from..to { scraps[at].ending() is not :phrase }
+}
+
+// Where the scraps that follow a held article end, leaving out a newer article.
+spec fn phrase_end(scraps: [Scrap], held: Int) -> Int {
+  if held < scraps.size - 1 and last_kind(scraps) is :article {
+    scraps.size - 1
+  } else {
+    scraps.size
+  }
+}
+
+// The prose that has come after the held article.
+pub spec fn Ledger.phrase(self) -> [u8] {
+  opaque
+
+  at = @held_article else return []
+  printed(@pieces[at + 1..phrase_end(@scraps, at)])
+}
+
+pub proof fn phrase_is_the_rest(ledger: Ledger) {
+  claim if ledger.article_position() is some(position) and not ledger.ends_with_new_article() {
+    0 <= position < ledger.output().size and ledger.phrase() == ledger.output()[position + 1..]
+  }
+
+  if ledger.held_article is some(at) { replacing(ledger.pieces, at, ledger.pieces[at]) }
+}
 
 spec fn can_follow(earlier: [Scrap], scrap: Scrap) -> Bool {
   scrap.follows == last_kind(earlier) and scrap.depth == depth_after(earlier)
@@ -58,16 +137,37 @@ spec fn is_comma(pieces: [Piece], at: Int, position: Int) -> Bool {
 
 pub spec fn Ledger.article_position(self) -> Int? { offset(@pieces, try @held_article + 1) - 1 }
 
-pub spec fn Ledger.empty() -> Ledger {
+// The prover has to be shown that there's such a thing as a Ledger. Only this one has no `english`.
+pub spec fn Ledger.example() -> Ledger { Ledger { setup: Setup { english: none, hold_limit: 0 } } }
+
+pub spec fn Ledger.empty(setup: Setup) -> Ledger {
   claim result.input() == "" and result.output() == ""
 
-  Ledger {}
+  Ledger { setup }
+}
+
+pub spec fn Ledger.can_take(self, scrap: Scrap, piece: Piece) -> Bool {
+  can_follow(@scraps, scrap)
+    and is_right(scrap, piece)
+    and @promised.rank <= scrap.ending().rank
+    and not @ends_with_new_article()
+    and if scrap.kind is :article {
+      is_a(piece.shown)
+    } else {
+      @held_article is none or scrap.ending() is not :phrase
+    }
 }
 
 pub spec fn Ledger.with_piece(self, scrap: Scrap, piece: Piece) -> Ledger {
   opaque
 
-  require can_follow(@scraps, scrap) and is_right(scrap, piece)
+  require @can_take(scrap, piece)
+  claim identical(result.setup, @setup) and result.promised is :nothing
+  claim if @held_article is not none {
+    result.phrase() == @phrase() + if scrap.kind is :article { [] } else { piece.bytes() }
+  }
+
+  claim result.ends_with_new_article() == (scrap.kind is :article)
   claim result.scraps == @scraps + [scrap] and result.pieces == @pieces + [piece]
   claim result.input() == @input() + scrap.bytes() and result.output() == @output() + piece.bytes()
   claim result.held_article == @held_article and result.article_position() == @article_position()
@@ -82,13 +182,29 @@ pub spec fn Ledger.with_piece(self, scrap: Scrap, piece: Piece) -> Ledger {
   }
 
   appending(@pieces, piece)
-  Ledger { ..self, scraps: @scraps + [scrap], pieces: @pieces + [piece] }
+  prove every at in 0..@scraps.size {
+    if is_chosen_well(@setup, @scraps, @pieces, @promised, at) {
+      is_chosen_well(@setup, @scraps + [scrap], @pieces + [piece], :nothing, at)
+    }
+  } by {
+    choice_outlasts_piece(self, at, scrap, piece)
+  }
+
+  if @held_article is some(held) {
+    prove (@pieces + [piece])[held + 1..@pieces.size] == @pieces[held + 1..]
+    prove (@pieces + [piece])[held + 1..] == @pieces[held + 1..] + [piece]
+    appending(@pieces[held + 1..], piece)
+  }
+
+  Ledger { ..self, scraps: @scraps + [scrap], pieces: @pieces + [piece], promised: :nothing }
 }
 
 pub spec fn Ledger.with_conjunction(self, comma: Int, level: Int, text: [u8]) -> Ledger {
   opaque
 
   require @has_comma_at(comma, level) and is_separator(text)
+  claim identical(result.setup, @setup) and result.promised == @promised
+  claim result.held_article == @held_article and result.phrase() == @phrase()
   claim result.scraps == @scraps and result.input() == @input()
   claim is_replaced(@output(), comma, text, result.output())
   claim if @article_position() is some(article) {
@@ -104,22 +220,27 @@ pub spec fn Ledger.with_conjunction(self, comma: Int, level: Int, text: [u8]) ->
   at = range_list(0, @pieces.size).first_where(each => is_comma(@pieces, each, comma)) else never
   piece = Piece { ..@pieces[at], separator: text }
   replacing(@pieces, at, piece)
+  choices_outlast_change(self, at, piece, @promised)
+  if @held_article is some(held) {
+    end = phrase_end(@scraps, held)
+    prove @pieces.with_item_at(at, piece)[held + 1..end] == @pieces[held + 1..end]
+  }
+
   Ledger { ..self, pieces: @pieces.with_item_at(at, piece) }
 }
 
 pub spec fn Ledger.ends_with_new_article(self) -> Bool {
   last = @scraps.size - 1
-  last >= 0
-    and @held_article != last
-    and @scraps[last].kind is :article
-    and is_a(@pieces[last].shown)
+  last >= 0 and @held_article != last and @scraps[last].kind is :article
 }
 
 // Notes that the last piece is an article that may still change.
 pub spec fn Ledger.with_article_held(self) -> Ledger {
   opaque
 
-  require @ends_with_new_article()
+  require @ends_with_new_article() and @held_article is none
+  claim identical(result.setup, @setup) and result.promised == @promised
+  claim result.phrase() == "" and not result.ends_with_new_article()
   claim result.scraps == @scraps and result.input() == @input() and result.output() == @output()
   claim result.article_position() == @output().size - 1 and @output().last() is some('a' | 'A')
   claim every position: Size, level: Size {
@@ -138,6 +259,9 @@ pub spec fn Ledger.with_article_settled(self, position: Int, article: Article) -
   opaque
 
   require @article_position() == position
+    and (last_kind(@scraps) is :text or @ends_with_new_article())
+  require @setup.english is some(english) and suits(article, @phrase(), english, @setup.hold_limit)
+  claim identical(result.setup, @setup) and result.promised == @promise_to_settle()
   claim result.scraps == @scraps and result.input() == @input() and result.held_article is none
   claim @output().get(position) is some('a' | 'A')
   claim if article is :a {
@@ -151,7 +275,7 @@ pub spec fn Ledger.with_article_settled(self, position: Int, article: Article) -
     )
   }
 
-  claim if @ends_with_new_article() { result.ends_with_new_article() }
+  claim result.ends_with_new_article() == @ends_with_new_article()
   claim every comma: Size, level: Size {
     if comma < position and @has_comma_at(comma, level) { result.has_comma_at(comma, level) }
   }
@@ -159,7 +283,24 @@ pub spec fn Ledger.with_article_settled(self, position: Int, article: Article) -
   at = @held_article else never
   piece = Piece { ..@pieces[at], shown: @pieces[at].shown + if article is :a { "" } else { "n" } }
   replacing(@pieces, at, piece)
-  Ledger { ..self, pieces: @pieces.with_item_at(at, piece), held_article: none }
+  pieces = @pieces.with_item_at(at, piece)
+  promised = @promise_to_settle()
+  end = phrase_end(@scraps, at)
+  choices_outlast_change(self, at, piece, promised)
+  prove pieces[at + 1..end] == @pieces[at + 1..end]
+  prove is_chosen_by(@setup, @scraps, pieces, promised, at, end)
+  prove is_chosen_well(@setup, @scraps, pieces, promised, at)
+  Ledger { ..self, pieces, held_article: none, promised }
+}
+
+// What the next scrap would have to end, if the held article were settled now.
+pub spec fn Ledger.promise_to_settle(self) -> Ending {
+  needed = ending_needed(@phrase(), @setup.hold_limit)
+  if @held_article is none or @ends_with_new_article() or needed.rank <= @promised.rank {
+    @promised
+  } else {
+    needed
+  }
 }
 
 pub spec fn is_replaced(before: [u8], position: Int, text: [u8], after: [u8]) -> Bool {
@@ -224,5 +365,53 @@ proof fn moving(pieces: [Piece], at: Int, piece: Piece, other: Int) {
     prove pieces[..other] == pieces[..at] + [pieces[at]] + pieces[at + 1..other]
     prove changed[..other] == pieces[..at] + [piece] + pieces[at + 1..other]
     splitting(pieces, at)
+  }
+}
+
+proof fn choice_outlasts_piece(ledger: Ledger, at: Int, scrap: Scrap, piece: Piece) {
+  require is_chosen_well(ledger.setup, ledger.scraps, ledger.pieces, ledger.promised, at)
+  require ledger.promised.rank <= scrap.ending().rank
+  claim is_chosen_well(ledger.setup, ledger.scraps + [scrap], ledger.pieces + [piece], :nothing, at)
+
+  prove every end in at + 1..=ledger.scraps.size {
+    if is_chosen_by(ledger.setup, ledger.scraps, ledger.pieces, ledger.promised, at, end) {
+      is_chosen_by(
+        ledger.setup,
+        ledger.scraps + [scrap],
+        ledger.pieces + [piece],
+        :nothing,
+        at,
+        end,
+      )
+    }
+  } by {
+    prove (ledger.pieces + [piece])[at + 1..end] == ledger.pieces[at + 1..end]
+  }
+}
+
+// Only a piece that begins a phrase ever changes, so no article's word does.
+proof fn choices_outlast_change(ledger: Ledger, changed: Int, piece: Piece, promised: Ending) {
+  require 0 <= changed < ledger.scraps.size and ledger.scraps[changed].ending() is :phrase
+  require ledger.promised.rank <= promised.rank
+  claim every at in 0..ledger.scraps.size {
+    if is_chosen_well(ledger.setup, ledger.scraps, ledger.pieces, ledger.promised, at)
+        and (at != changed or piece.shown == ledger.pieces[at].shown) {
+      is_chosen_well(
+        ledger.setup,
+        ledger.scraps,
+        ledger.pieces.with_item_at(changed, piece),
+        promised,
+        at,
+      )
+    }
+  } by {
+    pieces = ledger.pieces.with_item_at(changed, piece)
+    prove every end in at + 1..=ledger.scraps.size {
+      if is_chosen_by(ledger.setup, ledger.scraps, ledger.pieces, ledger.promised, at, end) {
+        is_chosen_by(ledger.setup, ledger.scraps, pieces, promised, at, end)
+      }
+    } by {
+      prove pieces[at + 1..end] == ledger.pieces[at + 1..end]
+    }
   }
 }

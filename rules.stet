@@ -5,6 +5,8 @@
 
 import unicode
 import ./codes { Code, meanings }
+import ./english { English }
+import ./exceptions { Article }
 import ./gaps { Gap }
 import ./words
 
@@ -197,4 +199,45 @@ pub spec fn is_right(scrap: Scrap, piece: Piece) -> Bool {
     and joins_items(scrap, piece)
     and collapses_breaks(scrap, piece)
     and keeps_articles(scrap)
+}
+
+// What something in the input brings to an end, from the least to the most. An article doesn't look
+// for its word past the end of a phrase.
+pub table Ending | rank: Int {
+  nothing        | 0
+  word           | 1
+  phrase         | 2
+}
+
+pub spec fn ending_in(depth: Int, requests: [u8]) -> Ending {
+  if strongest(depth, requests) is not :nothing or requests.has(Code.article.byte) {
+    :word
+  } else {
+    :nothing
+  }
+}
+
+pub spec fn Scrap.ending(self) -> Ending {
+  if @kind is not :text or @begins_item() { :phrase } else { ending_in(@depth, @requests) }
+}
+
+// What has to come after this much of the prose that follows an article, for the article to be
+// settled.
+pub spec fn ending_needed(prose: [u8], hold_limit: Int) -> Ending {
+  end = words.first_word_end(prose)
+  if end < prose.size or end >= hold_limit { return :nothing }
+  if words.has_word(prose) { :word } else { :phrase }
+}
+
+// Whether this is the article for the first word of some prose. Either one will do if there's no
+// word, or if it doesn't fit in the holding buffer with its article.
+pub spec fn suits(article: Article, prose: [u8], english: English, hold_limit: Int) -> Bool {
+  opaque
+
+  end = words.first_word_end(prose)
+  word = prose[words.first_start(prose)..end]
+  if not words.has_word(prose) or end >= hold_limit { return true }
+  word.size <= Size.max_items()
+    and is_utf8(word)
+    and if english.article_for(word) returns chosen { chosen == article }
 }

@@ -59,8 +59,14 @@ pub type Smoother {
   claim @input() == @writer.ledger.input() + @writer.requests and are_requests(@writer.requests)
   claim @output().is_prefix_of(@writer.ledger.output())
   claim @output().size + @held() == @writer.ledger.output().size
+  claim every method {
+    identical(@exceptions(), old @exceptions()) and @hold_limit == old @hold_limit
+  }
 
 pub fn Smoother.new(take options: Options = Options {}) -> Smoother {
+  claim result.input() == "" and result.output() == "" and result.hold_limit == options.hold_limit
+  claim identical(result.exceptions(), options.exceptions)
+
   Smoother {
     hold_limit: options.hold_limit,
     writer: Writer.new(options.exceptions, options.serial_comma, options.hold_limit),
@@ -115,6 +121,9 @@ spec fn Smoother.input(self) -> [u8] { @writer.input() }
 
 // All the text that has been added to an `out`.
 spec fn Smoother.output(self) -> [u8] { @writer.output() }
+
+// The exceptions that the ledger judges articles by.
+spec fn Smoother.exceptions(self) -> Exceptions? { @writer.ledger.setup.english?.authors }
 
 // Returns how many bytes of prose are being held back.
 pub fn Smoother.held(self) -> Size { @writer.held() }

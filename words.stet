@@ -10,8 +10,7 @@ const ascii_continues = ascii_set_where(byte => ascii_starts.has(byte) or byte i
 // Returns the position of the first letter or digit, or the text's size if it has none.
 pub fn start(text: Str) -> Size {
   claim result <= text.size and text.is_boundary(result)
-  claim result == text.size or starts_at(text, result)
-  claim every at in 0..result { not starts_at(text, at) }
+  claim result == first_start(text)
 
   if text.get(0) is some(first) and ascii_starts.has(first) { return 0 }
   find_char(text, is_letter_or_digit)
@@ -20,8 +19,7 @@ pub fn start(text: Str) -> Size {
 // Given text that carries on a word, returns the position where the word ends.
 pub fn end(text: Str) -> Size {
   claim result <= text.size and text.is_boundary(result)
-  claim result == text.size or stops_at(text, result)
-  claim every at in 0..result { not stops_at(text, at) }
+  claim result == first_stop(text)
 
   ascii_end = text.bytes.skip(0, ascii_continues)
   if ascii_end == text.size or text[ascii_end] < 128 { return ascii_end }
@@ -58,12 +56,40 @@ pub spec fn char_at(text: [u8], at: Int) -> Char? {
 }
 
 pub spec fn starts_at(text: [u8], at: Int) -> Bool {
+  opaque
+
   char_at(text, at) is some(char) and is_letter_or_digit(char)
 }
 
 pub spec fn stops_at(text: [u8], at: Int) -> Bool {
+  opaque
+
   char_at(text, at) is some(char) and not continues_word(char)
 }
+
+pub spec fn first_start(text: [u8]) -> Int {
+  opaque
+
+  claim 0 <= result <= text.size and (result == text.size or starts_at(text, result))
+  claim every at in 0..result { not starts_at(text, at) }
+
+  range_list(0, text.size).find_where(at => starts_at(text, at)) else text.size
+}
+
+pub spec fn first_stop(text: [u8]) -> Int {
+  opaque
+
+  claim 0 <= result <= text.size and (result == text.size or stops_at(text, result))
+  claim every at in 0..result { not stops_at(text, at) }
+
+  range_list(0, text.size).find_where(at => stops_at(text, at)) else text.size
+}
+
+pub spec fn first_word_end(text: [u8]) -> Int {
+  first_start(text) + first_stop(text[first_start(text)..])
+}
+
+pub spec fn has_word(text: [u8]) -> Bool { first_start(text) < text.size }
 
 pub fn is_word(text: Str) -> Bool {
   not text.is_empty() and start(text) == 0 and end(text) == text.size

@@ -6,12 +6,13 @@ import ./draft { Draft, grow_alike }
 import ./english { English }
 import ./exceptions { Exceptions }
 import ./gaps { Gap }
-import ./ledger { Ledger }
+import ./ledger { Ledger, Setup, phrase_is_the_rest }
 import ./limits { out_of_room }
 import ./lists { Lists }
 import ./proofs/requests {
   after_article, is_split, next_gap, no_requests, one_more_request, split_begins, split_goes_on,
 }
+import ./proofs/scanning { blanks_have_no_word, cutting_after_word, words_join }
 import ./prose { Prose }
 import ./rules {
   Asked, Kind, Piece, Scrap, are_requests, asked, is_capitalized, is_run, passage_end, strongest,
@@ -46,14 +47,15 @@ pub type Writer {
   waiting_article: WaitingArticle? = none,
   held_article: HeldArticle? = none,
 
-  pub readonly ledger: ProofOnly<Ledger> = proof_only(Ledger.empty()),
+  pub readonly ledger: ProofOnly<Ledger>,
   // What's been read since its last scrap.
   pub readonly requests: ProofOnly<List<u8>> = proof_only([]),
 }
 
 // Whether the ledger has just what's been written, and agrees on where the placeholders are.
-pub spec fn Writer.is_sound(self) -> Bool {
+spec fn Writer.is_recorded(self) -> Bool {
   @ledger.output() == @draft.written
+    and identical(@ledger.setup, Setup { english: @english, hold_limit: @hold_limit })
     and @lists.has_commas_in(@draft)
     and (every at, comma in @lists.held_commas() { @ledger.has_comma_at(comma, @lists.levels[at]) })
     and if @held_article is some(article) {
@@ -65,10 +67,36 @@ pub spec fn Writer.is_sound(self) -> Bool {
     }
 }
 
+// The same, and an article is only held if its word hasn't ended in what's been written.
+pub spec fn Writer.is_sound(self) -> Bool {
+  @is_recorded()
+    and not @ledger.ends_with_new_article()
+    and if @held_article is some(article) { article.is_waiting_after(@ledger.phrase()) }
+}
+
+spec fn HeldArticle.is_waiting_after(self, phrase: [u8]) -> Bool {
+  words.first_word_end(phrase) == phrase.size and @has_word == words.has_word(phrase)
+}
+
+// Whether the requests have settled an article just if they end its word.
+spec fn Writer.has_ended(self, ending: rules.Ending) -> Bool {
+  @ledger.promised.rank <= ending.rank and (ending is :nothing or @held_article?.has_word != true)
+}
+
+// Whether all that may have happened to the ledger is that placeholders were settled.
+spec fn Writer.has_only_settled(self, before: Writer, ending: rules.Ending) -> Bool {
+  @ledger.scraps == before.ledger.scraps
+    and @ledger.promised.rank <= max(before.ledger.promised.rank, ending.rank)
+    and (@held_article is none or @held_article?.has_word == before.held_article?.has_word)
+}
+
+spec fn Writer.is_after_article(self) -> Bool { rules.last_kind(@ledger.scraps) is :article }
+
 // Whether the state sums up the requests that are waiting for text.
 pub spec fn Writer.has_heard(self) -> Bool {
   are_requests(@requests)
     and @nesting() == Asked { ..@asked(), space: :nothing }
+    and @has_ended(rules.ending_in(@first_depth(), @requests))
     and @whole_gap() == strongest(@first_depth(), @requests)
     and rules.last_kind(@ledger.scraps) == (if @has_text { Kind.text } else { Kind.end })
     and if @waiting_article is some(article) { article.splits(@first_depth(), @requests, @gap) }
@@ -104,6 +132,8 @@ spec fn Writer.is_ready_for_text(self) -> Bool {
     and @has_text == (rules.last_kind(@ledger.scraps) is not :end)
     and @gap == strongest(@first_depth(), @requests)
       .merge(if rules.last_kind(@ledger.scraps) is :article { :space } else { :nothing })
+    and @has_ended(rules.ending_in(@first_depth(), @requests))
+    and not (@is_after_article() and (all.has_new_item or @held_article?.has_word == true))
     and (not all.has_new_item or @lists.started() == all.lowest)
     and (every level in @lists.levels { level < all.lowest })
     and all.article_depth is none
@@ -112,7 +142,9 @@ spec fn Writer.is_ready_for_text(self) -> Bool {
 
 // Whether the byte at a position is a comma or an article that later text could still change.
 pub spec fn Writer.is_unsettled_at(self, position: Int) -> Bool {
-  @ledger.article_position() == position
+  needed = rules.ending_needed(@ledger.phrase(), @hold_limit)
+  (@ledger.article_position() == position
+      and rules.ending_in(@first_depth(), @requests).rank < needed.rank)
     or any level in 0..@asked().lowest { @ledger.has_comma_at(position, level) }
 }
 
@@ -125,7 +157,9 @@ pub spec fn Writer.input(self) -> [u8] { @ledger.input() + @requests }
 pub spec fn Writer.output(self) -> [u8] { @draft.released }
 
 pub fn Writer.new(take exceptions: Exceptions, serial_comma: Bool, hold_limit: Size) -> Writer {
-  Writer { hold_limit, lists: Lists.new(serial_comma), english: English.new(exceptions) }
+  english = English.new(exceptions)
+  empty: ProofOnly<Ledger> = proof_only(Ledger.empty(Setup { english, hold_limit }))
+  Writer { hold_limit, lists: Lists.new(serial_comma), english, ledger: empty }
 }
 
 pub fn Writer.finish(edit self, edit out: Prose) {
@@ -137,6 +171,20 @@ pub fn Writer.finish(edit self, edit out: Prose) {
   claim @input() == old @input() + [passage_end] and @requests == ""
 
   @drop_waiting_article()
+  @settle_everything()
+  @styles.finish(edit @draft)
+  @write_last_gap()
+  proof no_requests(0)
+  @wants_capital = false
+  @draft.release(@draft.end(), edit out)
+}
+
+fn Writer.settle_everything(edit self) {
+  proved require @is_sound() and not @is_after_article()
+  claim @is_sound() and @ledger.scraps == old @ledger.scraps
+  claim @held_article is none and @lists.depth() == 0 and @lists.held_commas().size == 0
+
+  proof phrase_is_the_rest(@ledger)
   @settle_article(@draft.end())
   for done in 0..@lists.depth() {
     invariant @is_sound() and @held_article is none and @lists.depth() == old @lists.depth() - done
@@ -144,16 +192,23 @@ pub fn Writer.finish(edit self, edit out: Prose) {
 
     @end_list()
   }
+}
 
-  @styles.finish(edit @draft)
+fn Writer.write_last_gap(edit self) {
+  proved require @is_sound()
+    and are_requests(@requests)
+    and @gap == strongest(@first_depth(), @requests)
+  proved require rules.last_kind(@ledger.scraps) == (if @has_text { Kind.text } else { Kind.end })
+  proved require @held_article is none and @lists.held_commas().size == 0
+  claim @is_sound() and @ledger.promised is :nothing and rules.last_kind(@ledger.scraps) is :end
+  claim @input() == old @input() + [passage_end] and @requests == ""
+  claim not @has_text and @gap is :nothing
+
   gap = if @has_text { @gap.text } else { "" }
   @draft.add(gap)
   @record(:end, proof_only([passage_end]), proof_only(Piece { separator: "", gap, shown: "" }))
-  proof no_requests(0)
   @has_text = false
-  @wants_capital = false
   @gap = :nothing
-  @draft.release(@draft.end(), edit out)
 }
 
 pub fn Writer.held(self) -> Size { @draft.size() }
@@ -167,7 +222,13 @@ pub fn Writer.release(edit self, edit out: Prose) {
   claim grow_alike(old @output(), @output(), old out.text, out.text)
 
   @enforce_limit()
-  @draft.release(@lists.oldest_comma() else @held_article?.position else @draft.end(), edit out)
+  proof phrase_is_the_rest(@ledger)
+  prove @first_held() == @draft.end() or @is_unsettled_at(@first_held())
+  @draft.release(@first_held(), edit out)
+}
+
+fn Writer.first_held(self) -> Size {
+  @lists.oldest_comma() else @held_article?.position else @draft.end()
 }
 
 pub fn Writer.read_block(edit self, block: Str) {
@@ -211,8 +272,12 @@ fn Writer.read_request(edit self, byte: u8) {
 }
 
 fn Writer.act_on(edit self, byte: u8) {
-  proved require @is_sound() and not rules.is_visible(byte)
-  claim @is_sound() and @ledger.scraps == old @ledger.scraps
+  spec ends_word =
+    byte == Code.article.byte or next_gap(:nothing, old @lists.depth(), byte) is not :nothing
+
+  proved require @is_sound() and not @is_after_article() and not rules.is_visible(byte)
+  claim @is_sound() and @has_only_settled(old self, if ends_word { :word } else { :nothing })
+  claim if ends_word { @held_article?.has_word != true }
   claim @nesting() == Asked { ..(old self).nesting().then(byte), space: :nothing }
   claim @whole_gap() == next_gap(old @whole_gap(), old @lists.depth(), byte)
   claim if @waiting_article is some(now) {
@@ -235,9 +300,7 @@ fn Writer.act_on(edit self, byte: u8) {
 }
 
 fn Writer.obey(edit self, code: Code) {
-  proved require @is_sound()
-  claim @is_sound()
-  claim @ledger.scraps == old @ledger.scraps
+  proved require @is_sound() and not @is_after_article()
 
   match code {
     :article => @request_article()
@@ -264,9 +327,7 @@ fn Writer.obey(edit self, code: Code) {
 }
 
 fn Writer.request_gap(edit self, gap: Gap) {
-  proved require @is_sound()
-  claim @is_sound()
-  claim @ledger.scraps == old @ledger.scraps
+  proved require @is_sound() and not @is_after_article()
 
   @end_word()
   @gap = @gap.merge(gap)
@@ -278,9 +339,7 @@ fn Writer.loosen_gap(edit self) {
 }
 
 fn Writer.request_article(edit self) {
-  proved require @is_sound()
-  claim @is_sound()
-  claim @ledger.scraps == old @ledger.scraps
+  proved require @is_sound() and not @is_after_article()
 
   @end_word()
   @drop_waiting_article()
@@ -310,10 +369,9 @@ fn Writer.end_item(edit self) {
 
 fn Writer.end_list(edit self) {
   require @lists.depth() > 0
-  proved require @is_sound()
-  claim @is_sound()
+  proved require @is_sound() and not @is_after_article()
+  claim @is_sound() and @has_only_settled(old self, :nothing)
   claim @lists.is_ended_from(old @lists)
-  claim @ledger.scraps == old @ledger.scraps
 
   @enforce_limit()
   spec levels = @lists.levels
@@ -326,10 +384,11 @@ fn Writer.end_list(edit self) {
 // Gives up the choices that hold back too much. This also runs before a comma is settled, or the
 // prose would depend on where the fragments happened to end.
 fn Writer.enforce_limit(edit self) {
-  proved require @is_sound()
-  claim @is_sound()
-  claim @ledger.scraps == old @ledger.scraps
+  proved require @is_sound() and not @is_after_article()
+  claim @is_sound() and @has_only_settled(old self, :nothing)
+  claim @draft.end() - @first_held() <= @hold_limit
 
+  proof phrase_is_the_rest(@ledger)
   earliest = @draft.end() - @hold_limit
   if @held_article is some(article) and article.position < earliest {
     @settle_article(@draft.end())
@@ -360,6 +419,14 @@ fn Writer.write_text(edit self, run: Str) {
   piece = @write_separator(run)
   @styles.begin(edit @draft)
   start = @draft.end()
+  proof if @held_article is some(article) {
+    phrase_is_the_rest(@ledger)
+    prove @draft.written[article.position + 1..] == @ledger.phrase() + piece.gap
+    blanks_have_no_word(piece.gap)
+    words_join(@ledger.phrase(), piece.gap)
+    prove article.is_waiting_after(@ledger.phrase() + piece.gap)
+  }
+
   if @wants_capital { @write_capitalized(run) } else { @draft.add(run) }
   @record(
     :text,
@@ -371,10 +438,12 @@ fn Writer.write_text(edit self, run: Str) {
 
 // This makes sure that a held article always comes after every held comma.
 fn Writer.settle_before_comma(edit self) {
-  proved require @is_sound()
-  claim @is_sound() and @ledger.scraps == old @ledger.scraps
+  proved require @is_sound() and not (@is_after_article() and @lists.needs_comma())
+  claim @is_sound()
+    and @has_only_settled(old self, if @lists.needs_comma() { :phrase } else { :nothing })
   claim if @lists.needs_comma() { @held_article is none }
 
+  proof phrase_is_the_rest(@ledger)
   if not @lists.needs_comma() { return }
   @settle_article(@draft.end())
   @enforce_limit()
@@ -454,7 +523,7 @@ fn Writer.record(edit self, kind: Kind, typed: ProofOnly<List<u8>>, piece: Proof
     typed,
   }
 
-  proved require rules.is_right(scrap, piece)
+  proved require @ledger.can_take(scrap, piece)
 
   @ledger = proof_only(@ledger.with_piece(scrap, piece))
   @requests = proof_only([])
@@ -462,12 +531,26 @@ fn Writer.record(edit self, kind: Kind, typed: ProofOnly<List<u8>>, piece: Proof
 
 // Settles the held article, if its word ends in the text that's been written since a position.
 fn Writer.follow_word(edit self, since: Size) {
-  proved require @is_sound() and @draft.can_cut_at(since)
-  proved require if @held_article is some(article) { article.position < since }
+  proved require @is_recorded()
+    and rules.last_kind(@ledger.scraps) is :text
+    and @draft.can_cut_at(since)
+  proved require if @held_article is some(article) {
+    article.position < since
+      and article.is_waiting_after(@draft.written[article.position + 1..since])
+  }
+
   claim @is_sound()
-  claim @ledger.scraps == old @ledger.scraps
+    and @ledger.scraps == old @ledger.scraps
+    and @ledger.promised == old @ledger.promised
 
   edit article = @held_article else return
+  proof {
+    seen = @draft.written[article.position + 1..since]
+    phrase_is_the_rest(@ledger)
+    prove @ledger.phrase() == seen + @draft.written[since..]
+    words_join(seen, @draft.written[since..])
+  }
+
   var at = since
   if not article.has_word {
     at += words.start(@draft.between(at, @draft.end()))
@@ -479,26 +562,47 @@ fn Writer.follow_word(edit self, since: Size) {
 }
 
 fn Writer.end_word(edit self) {
-  proved require @is_sound()
-  claim @is_sound()
-  claim @ledger.scraps == old @ledger.scraps
+  proved require @is_sound() and not @is_after_article()
+  claim @is_sound() and @has_only_settled(old self, :word)
+  claim @held_article?.has_word != true
 
+  proof phrase_is_the_rest(@ledger)
   if @held_article is some(article) and article.has_word { @settle_article(@draft.end()) }
 }
 
 // Only the part of the word that fits in the holding buffer counts, even if more has arrived.
 fn Writer.settle_article(edit self, word_end: Size) {
-  proved require @is_sound() and @draft.can_cut_at(word_end)
-  proved require if @held_article is some(article) { article.position < word_end }
-  claim @is_sound() and @held_article is none
-  claim @draft.end() >= old @draft.end()
-  claim if (old @ledger).ends_with_new_article() { @ledger.ends_with_new_article() }
+  proved require @is_recorded() and @draft.can_cut_at(word_end)
+  proved require if @held_article is some(article) {
+    article.position < word_end
+      and if @ledger.ends_with_new_article() {
+        not words.has_word(@ledger.phrase())
+      } else {
+        not @is_after_article()
+          and word_end == article.position + 1 + words.first_word_end(@ledger.phrase())
+      }
+  }
+
+  claim @is_recorded() and @held_article is none and @draft.end() >= old @draft.end()
+  claim @ledger.ends_with_new_article() == (old @ledger).ends_with_new_article()
   claim @ledger.scraps == old @ledger.scraps
+    and @ledger.promised == (old @ledger).promise_to_settle()
 
   position = @held_article.take()?.position else return
   if word_end - position > @hold_limit { @count_guesses(1) }
   after = @draft.between(position + 1, word_end).first_bytes(@hold_limit)
-  article = @english.article_for(after[words.start(after)..])
+  word = after[words.start(after)..]
+  article = @english.article_for(word)
+  prove rules.suits(article, @ledger.phrase(), @english, @hold_limit) by {
+    phrase = @ledger.phrase()
+    if words.has_word(phrase) and words.first_word_end(phrase) < @hold_limit {
+      phrase_is_the_rest(@ledger)
+      prove after == phrase[..words.first_word_end(phrase)]
+      cutting_after_word(phrase)
+      prove word == phrase[words.first_start(phrase)..words.first_word_end(phrase)]
+    }
+  }
+
   @ledger = proof_only(@ledger.with_article_settled(position, article))
   if article is :a { return }
   is_capital = @draft.between(position, position + 1)[0] == 'A'
