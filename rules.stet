@@ -145,6 +145,7 @@ pub spec fn Scrap.begins_item(self) -> Bool {
 // them, and there's none anywhere else.
 pub spec fn joins_items(scrap: Scrap, piece: Piece) -> Bool {
   (piece.separator != "") == scrap.begins_item()
+    and not (scrap.begins_item() and scrap.follows is :article)
 }
 
 // Whether the list at this level (the outermost is 0) stays open, and gets no new item.
