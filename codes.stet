@@ -38,3 +38,7 @@ fn meaning_table() -> [Meaning; 256] {
 }
 
 expect Code.all.all(code => meanings[code.byte] == :code(code))
+
+pub proof fn only_low_bytes_are_requests() {
+  claim every byte: u8 { byte <= ' ' or meanings[byte] is :text }
+}

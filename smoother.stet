@@ -75,10 +75,14 @@ pub fn Smoother.new(take options: Options = Options {}) -> Smoother {
 
 // Takes the next fragment, and adds the prose that's now settled to `out`.
 pub fn Smoother.push(edit self, fragment: Str, edit out: Prose) {
+  // Text is only held from a comma or an article that later text could change.
   claim @held() <= @hold_limit and @hold_limit == old @hold_limit
   claim @held() == 0 or @writer.is_unsettled_at(@output().size)
+
+  // All of the fragment goes into the ledger, and `out` gets just what comes out of it.
   claim @input() == old @input() + fragment.bytes
   claim grow_alike(old @output(), @output(), old out.text, out.text)
+
   claim if (old out).has_sound_marks() { out.has_sound_marks() }
   claim never panics except [out_of_room]
   claim terminates
@@ -108,6 +112,7 @@ pub fn Smoother.finish(edit self, edit out: Prose) {
   claim @held() == 0
   claim @input() == old @input() + [passage_end] and @writer.requests == ""
   claim grow_alike(old @output(), @output(), old out.text, out.text)
+
   claim if (old out).has_sound_marks() { out.has_sound_marks() }
   claim never panics except [out_of_room]
   claim terminates

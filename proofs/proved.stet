@@ -1,0 +1,120 @@
+// The lemmas behind proved.stet.
+
+part of proved
+
+proof fn tidy_so_far(story: Ledger, count: Int) {
+  spec prose = story.pieces[..count].flat_map(piece => piece.bytes())
+
+  require 0 <= count <= story.pieces.size
+
+  claim is_tidy(prose)
+  claim count == 0 or story.scraps[count - 1].kind is :end or ends_visibly(prose)
+
+  if count > 0 {
+    last = story.pieces[count - 1]
+    earlier = story.pieces[..count - 1].flat_map(piece => piece.bytes())
+    tidy_so_far(story, count - 1)
+    prove prose == earlier + last.bytes()
+    if last.separator != "" { no_stray_comma(story, count - 1) }
+    shown_is_tidy(story.scraps[count - 1], last)
+    prove ends_visibly(earlier) or (last.separator == "" and last.gap == "")
+    piece_stays_tidy(earlier, last)
+  }
+}
+
+spec fn ends_visibly(prose: [u8]) -> Bool { prose.last() is some(byte) and not is_blank(byte) }
+
+spec fn is_solid(text: [u8]) -> Bool {
+  ends_visibly(text)
+    and not is_blank(text[0])
+    and every at in 1..text.size { not (is_blank(text[at - 1]) and is_blank(text[at])) }
+}
+
+proof fn piece_stays_tidy(earlier: [u8], piece: rules.Piece) {
+  require is_tidy(earlier)
+    and (ends_visibly(earlier) or (piece.separator == "" and piece.gap == ""))
+  require (piece.separator == "" or rules.is_separator(piece.separator)) and rules.is_gap(piece.gap)
+  require piece.shown == "" or is_solid(piece.shown)
+  claim is_tidy(earlier + piece.bytes())
+
+  prove is_tidy(earlier + piece.separator)
+  prove is_tidy(earlier + piece.separator + piece.gap)
+}
+
+proof fn shown_is_tidy(scrap: rules.Scrap, piece: rules.Piece) {
+  require rules.keeps_words(scrap, piece)
+  claim scrap.kind is :end or is_solid(piece.shown)
+
+  if scrap.kind is :text {
+    prove is_solid(scrap.typed)
+    prove every at in 0..scrap.typed.size, capital: Char {
+      if rules.has_capital_at(scrap.typed, piece.shown, at, capital) { is_solid(piece.shown) }
+    } by {
+      capital_is_solid(scrap.typed, piece.shown, at, capital)
+    }
+  }
+}
+
+proof fn capital_is_solid(typed: [u8], shown: [u8], at: Int, capital: Char) {
+  require is_solid(typed) and rules.has_capital_at(typed, shown, at, capital)
+  claim is_solid(shown)
+
+  if is_blank(typed[at]) {
+    prove shown == typed
+  } else {
+    capitals_are_not_blank(utf8_point(typed, at))
+    prove every byte in "{capital}".bytes { not is_blank(byte) }
+  }
+}
+
+proof fn new_item_needs_a_list(depth: Int, requests: [u8]) {
+  claim asked(depth, requests).lowest <= depth
+  claim if asked(depth, requests).has_new_item { depth > 0 and requests.has(Code.item.byte) }
+
+  if requests.size > 0 { new_item_needs_a_list(depth, requests[..requests.size - 1]) }
+}
+
+pub spec fn is_list_code(byte: u8) -> Bool {
+  codes.meanings[byte] is :code(:list | :choice | :item | :end_list)
+}
+
+spec fn have_same_lists(a: Asked, b: Asked) -> Bool {
+  a.depth == b.depth and a.lowest == b.lowest and a.has_new_item == b.has_new_item
+}
+
+proof fn blanks_leave_lists_alone(depth: Int, before: [u8], blank: [u8]) {
+  require every byte in blank { not is_list_code(byte) }
+  claim have_same_lists(asked(depth, before + blank), asked(depth, before))
+
+  if blank.last() is some(last) {
+    rest = blank[..blank.size - 1]
+    blanks_leave_lists_alone(depth, before, rest)
+    one_more_request(depth, before + rest, last)
+    prove before + blank == before + rest + [last]
+  }
+}
+
+proof fn lists_stay_alike(depth: Int, a: [u8], b: [u8], after: [u8]) {
+  require have_same_lists(asked(depth, a), asked(depth, b))
+  claim have_same_lists(asked(depth, a + after), asked(depth, b + after))
+
+  if after.last() is some(last) {
+    rest = after[..after.size - 1]
+    lists_stay_alike(depth, a, b, rest)
+    one_more_request(depth, a + rest, last)
+    one_more_request(depth, b + rest, last)
+    prove a + after == a + rest + [last] and b + after == b + rest + [last]
+  }
+}
+
+spec fn has_visible_capital(point: Int) -> Bool {
+  unicode.title_char_spec(point) == point or unicode.title_char_spec(point) > 32
+}
+
+proof fn capitals_are_not_blank(point: Int) {
+  require 0 <= point <= 0x10ffff
+  claim has_visible_capital(point)
+
+  prove every low in 0..0x10000 { has_visible_capital(low) }
+  prove every high in 0x10000..0x20000 { has_visible_capital(high) }
+}

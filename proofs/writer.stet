@@ -1,0 +1,100 @@
+// What's true of a Writer from one step to the next.
+
+part of writer
+
+// Whether the ledger has just what's been written, and agrees on where the placeholders are.
+spec fn Writer.is_recorded(self) -> Bool {
+  @ledger.output() == @draft.written
+    and identical(@ledger.setup, Setup { english: @english, hold_limit: @hold_limit })
+    and @lists.has_commas_in(@draft)
+    and (every at, comma in @lists.held_commas() { @ledger.has_comma_at(comma, @lists.levels[at]) })
+    and if @held_article is some(article) {
+      @ledger.article_position() == Int(article.position)
+        and @draft.holds_ascii_at(article.position)
+        and every comma in @lists.held_commas() { comma < article.position }
+    } else {
+      @ledger.article_position() is none
+    }
+}
+
+// The same, and an article is only held if its word hasn't ended in what's been written.
+pub spec fn Writer.is_sound(self) -> Bool {
+  @is_recorded()
+    and not @ledger.ends_with_new_article()
+    and if @held_article is some(article) { article.is_waiting_after(@ledger.phrase()) }
+}
+
+spec fn HeldArticle.is_waiting_after(self, phrase: [u8]) -> Bool {
+  words.first_word_end(phrase) == phrase.size and @has_word == words.has_word(phrase)
+}
+
+// Whether no article was settled on more than this ending, and none is held that it would settle.
+spec fn Writer.has_ended(self, ending: rules.Ending) -> Bool {
+  @ledger.promised.rank <= ending.rank and (ending is :nothing or @held_article?.has_word != true)
+}
+
+// Whether all that may have happened to the ledger is that placeholders were settled.
+spec fn Writer.has_only_settled(self, before: Writer, ending: rules.Ending) -> Bool {
+  @ledger.scraps == before.ledger.scraps
+    and @ledger.promised.rank <= max(before.ledger.promised.rank, ending.rank)
+    and (@held_article is none or @held_article?.has_word == before.held_article?.has_word)
+}
+
+spec fn Writer.is_after_article(self) -> Bool { rules.last_kind(@ledger.scraps) is :article }
+
+// Whether the state sums up the requests that are waiting for text.
+pub spec fn Writer.has_heard(self) -> Bool {
+  are_requests(@requests)
+    and @nesting() == Asked { ..@asked(), space: :nothing }
+    and @has_ended(rules.ending_in(@first_depth(), @requests))
+    and @whole_gap() == strongest(@first_depth(), @requests)
+    and rules.last_kind(@ledger.scraps) == (if @has_text { Kind.text } else { Kind.end })
+    and if @waiting_article is some(article) { article.splits(@first_depth(), @requests, @gap) }
+}
+
+spec fn Writer.nesting(self) -> Asked {
+  Asked {
+    depth: @lists.depth(),
+    lowest: @lists.started(),
+    has_new_item: @lists.needs_comma(),
+    article_depth: @waiting_article?.list_depth,
+  }
+}
+
+// The gap that there would be if the waiting article were dropped.
+spec fn Writer.whole_gap(self) -> Gap { @gap.merge(@waiting_article?.gap else :nothing) }
+
+// Whether this article has the breaks from its own side of the requests.
+spec fn WaitingArticle.splits(self, depth: Int, requests: [u8], gap_after: Gap) -> Bool {
+  gap_before = strongest(depth, @requests_before)
+  is_split(depth, @requests_before, requests)
+    and asked(depth, requests).article_depth == Int(@list_depth)
+    and (@gap == gap_before or @gap == gap_before.loosened())
+    and gap_after == strongest(@list_depth, after_article(@requests_before, requests))
+}
+
+// Whether the state has what a run of text needs to know, and no article has to come first.
+spec fn Writer.is_ready_for_text(self) -> Bool {
+  all = @asked()
+  are_requests(@requests)
+    and @lists.depth() == all.depth
+    and @lists.needs_comma() == all.has_new_item
+    and @has_text == (rules.last_kind(@ledger.scraps) is not :end)
+    and @gap == strongest(@first_depth(), @requests)
+      .merge(if rules.last_kind(@ledger.scraps) is :article { :space } else { :nothing })
+    and @has_ended(rules.ending_in(@first_depth(), @requests))
+    and not (@is_after_article() and (all.has_new_item or @held_article?.has_word == true))
+    and (not all.has_new_item or @lists.started() == all.lowest)
+    and (every level in @lists.levels { level < all.lowest })
+    and all.article_depth is none
+    and @waiting_article is none
+}
+
+spec fn Writer.first_depth(self) -> Int { rules.depth_after(@ledger.scraps) }
+
+spec fn Writer.asked(self) -> Asked { asked(@first_depth(), @requests) }
+
+spec fn Writer.gap_before(self, next: Str) -> [u8] {
+  gap = if @lists.needs_comma() { @gap.merge(:space) } else { @gap }
+  if @has_text { gap.before(next).text } else { "" }
+}
