@@ -70,12 +70,6 @@ pub fn Draft.replace_byte(edit self, position: Size, text: Str) {
   @text.replace_range(at, at + 1, text)
   @written = proof_only(@released + @text.bytes)
   for index in reverse 0..@marks.size {
-    invariant every kept in 0..index { @marks[kept] == (old @marks)[kept] }
-    invariant every moved in index..@marks.size {
-      (old @marks)[moved].at > position
-        and @marks[moved].at == (old @marks)[moved].at + text.size - 1
-    }
-
     if @marks[index].at <= position { break }
     @marks[index].at += text.size - 1
   }
@@ -91,14 +85,6 @@ pub fn Draft.release(edit self, position: Size, edit out: Prose) {
   count = @marks.partition_point(mark => mark.at <= position)
   for done, mark in @marks[..count] {
     invariant out.marks.size == old out.marks.size + done
-    invariant every at, given in out.marks {
-      given.at
-        == if at < old out.marks.size {
-          (old out.marks)[at].at
-        } else {
-          out.text.size + @marks[at - old out.marks.size].at - @start
-        }
-    }
 
     out.marks.push(Mark { ..mark, at: out.text.size + mark.at - @start })
   }

@@ -140,9 +140,6 @@ pub fn Lists.give_up_before(edit self, position: Int) -> Size {
 
   held = @commas.size
   while @oldest_comma() is some(comma) and comma < position {
-    invariant @commas.size <= held
-      and @commas.items() == (old @commas).items()[held - @commas.size..]
-
     @commas.pop_front()
     @levels = proof_only(@levels[1..])
   }

@@ -27,9 +27,7 @@ pub fn Prose.render(self, spell: fn(Mark) -> Text) -> Text {
   require @has_sound_marks()
 
   var rendered = "", done = 0
-  for at, mark in @marks {
-    invariant done == if at == 0 { 0 } else { @marks[at - 1].at }
-
+  for mark in @marks {
     rendered.add(@text[done..mark.at])
     rendered.add(spell(mark))
     done = mark.at

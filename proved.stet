@@ -38,9 +38,6 @@ pub proof fn empty_item_changes_nothing(
   claim asked(depth, with_item + after).has_new_item == asked(depth, without + after).has_new_item
 
   blanks_leave_lists_alone(depth, before + [Code.item.byte], blank)
-  one_more_request(depth, before, Code.item.byte)
-  one_more_request(depth, before, next.byte)
-  one_more_request(depth, before + [Code.item.byte] + blank, next.byte)
   lists_stay_alike(depth, with_item, without, after)
 }
 

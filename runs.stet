@@ -24,9 +24,6 @@ pub simd fn end(bytes: [u8], start: Size) -> Size {
   }
 
   while at + 1 < bytes.size {
-    invariant at < bytes.size or at == start + 1
-    invariant every done in start + 1..at { not is_stop(bytes[done], bytes[done + 1]) }
-
     if is_stop(bytes[at], bytes[at + 1]) { return at }
     at += 1
   }

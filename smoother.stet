@@ -92,8 +92,6 @@ pub fn Smoother.push(edit self, fragment: Str, edit out: Prose) {
     invariant done <= end - block_size and fragment.is_boundary(done)
     invariant @writer.input() == old @input() + fragment.bytes[..done]
     invariant grow_alike(old @output(), @writer.output(), old out.text, out.text)
-    invariant @writer.is_sound() and @writer.has_heard()
-    invariant if (old out).has_sound_marks() { out.has_sound_marks() }
 
     block = fragment.first_bytes(end)[done..]
     done += block.size

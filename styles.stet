@@ -23,13 +23,7 @@ fn Stack.remove(edit self, level: Size) {
     @slots[at] == (old @slots)[if at < level { at } else { at + 1 }]
   }
 
-  for above in level + 1..@size {
-    invariant every at in 0..style_count {
-      @slots[at] == (old @slots)[if level <= at < above - 1 { at + 1 } else { at }]
-    }
-
-    @slots[above - 1] = @slots[above]
-  }
+  for above in level + 1..@size { @slots[above - 1] = @slots[above] }
 
   @size -= 1
 }

@@ -22,12 +22,8 @@ fn Columns.new(alphabet: [u8]) -> Columns {
 
   var small = [u16(0); 256], count: u16 = 1
   for byte in 0..256 {
-    invariant 1 <= count <= byte + 1
     invariant every a in 0..256 { small[a] < count }
     invariant every a in 0..256, b in 0..a { small[a] == 0 or small[a] != small[b] }
-    invariant every used in alphabet {
-      if used.lower_ascii() < byte { small[used.lower_ascii()] != 0 }
-    }
 
     if alphabet.any(used => used.lower_ascii() == byte) {
       small[byte] = count
@@ -36,13 +32,7 @@ fn Columns.new(alphabet: [u8]) -> Columns {
   }
 
   var of = [u16(0); 256]
-  for byte in 0..256 {
-    invariant every done: u8 {
-      if done < byte { of[done] == small[done.lower_ascii()] }
-    }
-
-    of[byte] = small[u8(byte).lower_ascii()]
-  }
+  for byte in 0..256 { of[byte] = small[u8(byte).lower_ascii()] }
 
   Columns { of, count }
 }
@@ -140,12 +130,7 @@ pub fn Trie.insert(edit self, key: [u8]) -> u32 {
   claim every byte: u8 { @accepts(byte) == (old self).accepts(byte) }
 
   var state: u32 = root
-  for at, byte in key {
-    invariant state < @paths.size and @paths[state] == lowered(key[..at])
-    invariant (old @paths).is_prefix_of(@paths) and @steps.columns == old @steps.columns
-
-    state = @step_or_add(state, byte)
-  }
+  for byte in key { state = @step_or_add(state, byte) }
 
   state
 }

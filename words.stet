@@ -33,12 +33,8 @@ inline fn find_char(text: Str, is_sought: pure fn(Char) -> Bool) -> Size {
 
   var at = 0
   while at < text.size {
-    invariant 0 <= at <= text.size and text.is_boundary(at)
-    invariant every done in 0..at { not (char_at(text, done) is some(char) and is_sought(char)) }
-
     var rest = text[at..]
     char = rest.next_char() else never
-    prove char_at(text, at) == char
     if is_sought(char) { return at }
     at = text.size - rest.size
   }

@@ -99,7 +99,6 @@ fn Writer.settle_everything(edit self) {
   @settle_article(@draft.end())
   for done in 0..@lists.depth() {
     invariant @is_sound() and @held_article is none and @lists.depth() == old @lists.depth() - done
-    invariant @ledger.scraps == old @ledger.scraps
 
     @end_list()
   }
@@ -134,7 +133,6 @@ pub fn Writer.release(edit self, edit out: Prose) {
 
   @enforce_limit()
   proof phrase_is_the_rest(@ledger)
-  prove @first_held() == @draft.end() or @is_unsettled_at(@first_held())
   @draft.release(@first_held(), edit out)
 }
 
@@ -151,7 +149,10 @@ pub fn Writer.read_block(edit self, block: Str) {
   proof codes.only_low_bytes_are_requests()
   var at = 0
   while at < block.size {
+    // Between runs and requests, the writer is in a state that could end a push.
     invariant @is_sound() and @has_heard() and block.is_boundary(at)
+
+    // No byte is skipped or read twice.
     invariant @input() == old @input() + block.bytes[..at]
 
     var end = at + 1
@@ -452,7 +453,6 @@ fn Writer.follow_word(edit self, since: Size) {
   proof {
     seen = @draft.written[article.position + 1..since]
     phrase_is_the_rest(@ledger)
-    prove @ledger.phrase() == seen + @draft.written[since..]
     words_join(seen, @draft.written[since..])
   }
 

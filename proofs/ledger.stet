@@ -208,9 +208,7 @@ proof fn replacing(pieces: [Piece], at: Int, piece: Piece) {
     moving(pieces, at, piece, other)
   }
 
-  splitting(pieces, at)
   splitting(changed, at)
-  prove changed[..at] == pieces[..at] and changed[at + 1..] == pieces[at + 1..]
 }
 
 // Replacing a piece moves only the later ones.
@@ -230,37 +228,12 @@ spec fn is_moved(pieces: [Piece], at: Int, piece: Piece, other: Int) -> Bool {
 proof fn moving(pieces: [Piece], at: Int, piece: Piece, other: Int) {
   require 0 <= at < pieces.size and 0 <= other <= pieces.size
   claim is_moved(pieces, at, piece, other)
-
-  changed = pieces.with_item_at(at, piece)
-  if other <= at {
-    prove changed[..other] == pieces[..other]
-    prove pieces[..at] == pieces[..other] + pieces[other..at]
-  } else {
-    prove pieces[..other] == pieces[..at] + [pieces[at]] + pieces[at + 1..other]
-    prove changed[..other] == pieces[..at] + [piece] + pieces[at + 1..other]
-    splitting(pieces, at)
-  }
 }
 
 proof fn choice_outlasts_piece(ledger: Ledger, at: Int, scrap: Scrap, piece: Piece) {
   require is_chosen_well(ledger.setup, ledger.scraps, ledger.pieces, ledger.promised, at)
   require ledger.promised.rank <= scrap.ending().rank
   claim is_chosen_well(ledger.setup, ledger.scraps + [scrap], ledger.pieces + [piece], :nothing, at)
-
-  prove every end in at + 1..=ledger.scraps.size {
-    if is_chosen_by(ledger.setup, ledger.scraps, ledger.pieces, ledger.promised, at, end) {
-      is_chosen_by(
-        ledger.setup,
-        ledger.scraps + [scrap],
-        ledger.pieces + [piece],
-        :nothing,
-        at,
-        end,
-      )
-    }
-  } by {
-    prove (ledger.pieces + [piece])[at + 1..end] == ledger.pieces[at + 1..end]
-  }
 }
 
 // Only a piece that begins a phrase ever changes, so no article's word does.
@@ -278,15 +251,6 @@ proof fn choices_outlast_change(ledger: Ledger, changed: Int, piece: Piece, prom
         at,
       )
     }
-  } by {
-    pieces = ledger.pieces.with_item_at(changed, piece)
-    prove every end in at + 1..=ledger.scraps.size {
-      if is_chosen_by(ledger.setup, ledger.scraps, ledger.pieces, ledger.promised, at, end) {
-        is_chosen_by(ledger.setup, ledger.scraps, pieces, promised, at, end)
-      }
-    } by {
-      prove pieces[at + 1..end] == ledger.pieces[at + 1..end]
-    }
   }
 }
 
@@ -294,6 +258,4 @@ pub proof fn phrase_is_the_rest(ledger: Ledger) {
   claim if ledger.article_position() is some(position) and not ledger.ends_with_new_article() {
     0 <= position < ledger.output().size and ledger.phrase() == ledger.output()[position + 1..]
   }
-
-  if ledger.held_article is some(at) { replacing(ledger.pieces, at, ledger.pieces[at]) }
 }

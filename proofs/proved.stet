@@ -12,13 +12,9 @@ proof fn tidy_so_far(story: Ledger, count: Int) {
 
   if count > 0 {
     last = story.pieces[count - 1]
-    earlier = story.pieces[..count - 1].flat_map(piece => piece.bytes())
     tidy_so_far(story, count - 1)
-    prove prose == earlier + last.bytes()
     if last.separator != "" { no_stray_comma(story, count - 1) }
     shown_is_tidy(story.scraps[count - 1], last)
-    prove ends_visibly(earlier) or (last.separator == "" and last.gap == "")
-    piece_stays_tidy(earlier, last)
   }
 }
 
@@ -30,23 +26,11 @@ spec fn is_solid(text: [u8]) -> Bool {
     and every at in 1..text.size { not (is_blank(text[at - 1]) and is_blank(text[at])) }
 }
 
-proof fn piece_stays_tidy(earlier: [u8], piece: rules.Piece) {
-  require is_tidy(earlier)
-    and (ends_visibly(earlier) or (piece.separator == "" and piece.gap == ""))
-  require (piece.separator == "" or rules.is_separator(piece.separator)) and rules.is_gap(piece.gap)
-  require piece.shown == "" or is_solid(piece.shown)
-  claim is_tidy(earlier + piece.bytes())
-
-  prove is_tidy(earlier + piece.separator)
-  prove is_tidy(earlier + piece.separator + piece.gap)
-}
-
 proof fn shown_is_tidy(scrap: rules.Scrap, piece: rules.Piece) {
   require rules.keeps_words(scrap, piece)
   claim scrap.kind is :end or is_solid(piece.shown)
 
   if scrap.kind is :text {
-    prove is_solid(scrap.typed)
     prove every at in 0..scrap.typed.size, capital: Char {
       if rules.has_capital_at(scrap.typed, piece.shown, at, capital) { is_solid(piece.shown) }
     } by {
@@ -59,12 +43,7 @@ proof fn capital_is_solid(typed: [u8], shown: [u8], at: Int, capital: Char) {
   require is_solid(typed) and rules.has_capital_at(typed, shown, at, capital)
   claim is_solid(shown)
 
-  if is_blank(typed[at]) {
-    prove shown == typed
-  } else {
-    capitals_are_not_blank(utf8_point(typed, at))
-    prove every byte in "{capital}".bytes { not is_blank(byte) }
-  }
+  if not is_blank(typed[at]) { capitals_are_not_blank(utf8_point(typed, at)) }
 }
 
 proof fn new_item_needs_a_list(depth: Int, requests: [u8]) {
@@ -89,8 +68,6 @@ proof fn blanks_leave_lists_alone(depth: Int, before: [u8], blank: [u8]) {
   if blank.last() is some(last) {
     rest = blank[..blank.size - 1]
     blanks_leave_lists_alone(depth, before, rest)
-    one_more_request(depth, before + rest, last)
-    prove before + blank == before + rest + [last]
   }
 }
 
@@ -101,9 +78,7 @@ proof fn lists_stay_alike(depth: Int, a: [u8], b: [u8], after: [u8]) {
   if after.last() is some(last) {
     rest = after[..after.size - 1]
     lists_stay_alike(depth, a, b, rest)
-    one_more_request(depth, a + rest, last)
     one_more_request(depth, b + rest, last)
-    prove a + after == a + rest + [last] and b + after == b + rest + [last]
   }
 }
 

@@ -50,9 +50,6 @@ pub spec fn is_split(depth: Int, before: [u8], requests: [u8]) -> Bool {
 pub proof fn split_begins(depth: Int, before: [u8]) {
   claim is_split(depth, before, before + [Code.article.byte])
   claim after_article(before, before + [Code.article.byte]) == []
-
-  one_more_request(depth, before, Code.article.byte)
-  no_requests(asked(depth, before).depth)
 }
 
 pub proof fn split_goes_on(depth: Int, before: [u8], requests: [u8], byte: u8) {

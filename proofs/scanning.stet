@@ -37,19 +37,13 @@ pub proof fn words_join(a: [u8], b: [u8]) {
   }
 
   starts_join(a, b)
-  if first_start(a) < a.size {
-    prove (a + b)[first_start(a)..] == a[first_start(a)..] + b
-    stops_join(a[first_start(a)..], b)
-  } else {
-    prove (a + b)[a.size + first_start(b)..] == b[first_start(b)..]
-  }
+  if first_start(a) < a.size { stops_join(a[first_start(a)..], b) }
 }
 
 pub proof fn cutting_after_word(text: [u8]) {
   claim first_start(text[..first_word_end(text)]) == first_start(text)
 
   end = first_word_end(text)
-  prove text == text[..end] + text[end..]
   starts_join(text[..end], text[end..])
 }
 
