@@ -16,13 +16,42 @@ test "letters and initials go by their names" {
   expect misjudged("LLAMA MNEMONIC RHINO", :a) == []
 }
 
+test "each built-in exception is needed by some word" {
+  expect misjudged("eulogy ewe once one oneness ones oneself onesie onetime ouija", :a) == []
+  expect misjudged("ubiquitous ufologist Ugandan uke Ukrainian ukulele Ulysses unary", :a) == []
+  expect misjudged("unidimensional unimodal uranium urea urinal urologist Uruguayan usage", :a)
+    == []
+  expect misjudged("using usual Utahn uterus utility utopia uvula UI UK URL US USS USSR UV", :a)
+    == []
+  expect misjudged("honorable honourable hors nth Xbox Xmas yclept Yggdrasil Ypres Yvonne", :an)
+    == []
+  expect misjudged("Eulerian unignorable unilluminated unironed unissued", :an) == []
+}
+
+test "each letter goes by its name, in either case" {
+  suffix = each("", "'", "’", "'s", "’s", "-beam", "0", "9")
+  for letter in "abcdefghijklmnopqrstuvwxyz".chars {
+    expected = if "bcdgjkpqtuvwyz".contains("{letter}") { Article.a } else { Article.an }
+    expect misjudged("{letter}{suffix} {"{letter}".upper_ascii()}{suffix}", expected) == []
+  }
+}
+
+test "shouted words aren't taken for initials" {
+  expect misjudged("FJORD FROG MCGUFFIN SCAR SHIP SKULL SLAB SMITH SNAKE SPEAR SQUID STAR", :a)
+    == []
+  expect misjudged("FDA LCD MP NHS RSVP SDK SRO XML", :an) == []
+}
+
 test "numbers go by how they're read" {
   expect misjudged("8 80 8th 800 11 18-year-old 1800s 11000 18000000", :an) == []
   expect misjudged("0 1 7 12 110 180 110000", :a) == []
 }
 
 test "accented letters go by their base" {
-  expect misjudged("élan Île überlord æther œuvre e\u{301}clair honoré", :an) == []
+  expect misjudged(
+    "élan Île überlord æther Æther œuvre Œuvre øre Øre ılık e\u{301}clair honoré",
+    :an,
+  ) == []
   expect misjudged("château çedilla né þorn 門", :a) == []
 }
 

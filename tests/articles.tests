@@ -56,6 +56,12 @@ test "it's held just until its word ends" {
   expect say(edit filter, "in [a]house.") == " in a house."
 }
 
+test "a guess is counted even if finish makes it" {
+  var filter = Smoother.new(Options { hold_limit: 7 })
+  expect say(edit filter, "[list]x[item][a]owl") == "x" and filter.guesses == 0
+  expect finish(edit filter) == ", an owl" and filter.guesses == 1
+}
+
 test "a word that overflows the holding buffer is judged by its start" {
   var filter = Smoother.new(Options { hold_limit: 5 })
   expect say(edit filter, "[a]owl ") == "an owl" and filter.guesses == 0

@@ -1,0 +1,16 @@
+// The proofs share these classes of characters with the code, so only tests can check them.
+
+test "a letter or a numeral of any alphabet begins a word" {
+  char = each("a", "z", "A", "Z", "0", "9", "é", "ω", "門", "𐐨", "٣", "Ⅷ", "½")
+  expect start("“{char}") == 3 and is_word(char) and is_word("é{char}")
+}
+
+test "accents, hyphens, apostrophes and invisible characters only carry one on" {
+  char = each("-", "'", "’", "\u{301}", "\u{93e}", "\u{ad}", "\u{200d}")
+  expect start("{char}x") == char.size and is_word("x{char}y") and is_word("é{char}y")
+}
+
+test "anything else ends one" {
+  char = each(" ", "/", ":", "@", "[", "_", "`", "\{", "\u{0}", "\u{7f}", "\u{a0}", "—", "”", "🗝")
+  expect start("{char}x") == char.size and end("x{char}y") == 1 and end("é{char}y") == 2
+}
