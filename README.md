@@ -24,7 +24,7 @@ fn main() {
 
 - `push` adds whatever is settled to `out`. To stream, show `out` and call `out.clear()` after each push.
 - `finish` ends a passage, closing its lists and styles. Call it before you wait for the player.
-- `out.marks` has a `Mark { at, edge, style }` for each `:begin` and `:end`, where `at` counts bytes of `out.text`. Marks nest like brackets, and `out.render(mark => …)` writes them into the text.
+- `out.marks` has a `Mark { at, edge, style }` for each `:begin` and `:end`, where `at` counts bytes of `out.text`. Marks nest like brackets, and `out.render(mark => …)` writes them into the text. If you edit the marks yourself, keep `out.has_sound_marks()` true, or `render` panics.
 
 demo/main.stet streams a small scene. Build it with `stet build demo/main.stet -o tmp/demo`, and run `tmp/demo`.
 
@@ -55,12 +55,22 @@ Spaces and newlines are break requests too. Neighboring requests collapse into t
 An article is held until its word ends, and a list's latest item (unless it's the first) until the next has text or the list ends. If that would pass the limit, the smoother guesses, and adds one to `story.guesses`. The article then goes by as much of its word as fits, and the item gets a plain comma, even if it turns out to be the last.
 
 ## What's proved and what's tested
-Proved, for calls that return:
-- Merging two break requests gives the stronger, or a paragraph for two typed newlines, in whatever order they come. No merged break has more than one blank line. That the smoother merges all of a gap's requests, and prints the result once, is only tested.
-- After `push`, the holding buffer has at most `hold_limit` bytes of text, and after `finish` it has none.
-- If an author's exception is found for a word, that's the article that is chosen. Finding the word and its exception, and printing the choice, are only tested.
+These are proved of the text that `push` and `finish` give out, for any input, any options and any way of cutting the fragments. Each says where its proof stops.
 
-The rest is only tested, by examples and by comparing random jumbles of text and codes with a plain model: that words keep their order, that empty items leave no comma, capitals, style marks, and that it doesn't matter where fragments are cut. Indexes and sums that the compiler doesn't prove safe are checked at run time.
+- **Your words all come out, once each and in order.** The only change to them is a capital, and all that's added is articles, list separators and breaks. Which letter gets a capital is only tested.
+- **Neighboring breaks give one, the strongest.** The prose never has a doubled blank line or space, or a space at either end of a line. A passage's first break is dropped, and so is a space at a list's end if closing punctuation or the passage's end is next.
+- **An empty item leaves no comma.** There's one separator between two items that have text, and none anywhere else. Whether it reads ",", "and" or "or" is only tested, and so is `serial_comma`.
+- **An article follows the whole of the next word, and your exceptions win.** If any entry matches that word, the best match is found, and its article is printed. Otherwise the built-in choice is. The proof allows either article if the word overflows the holding buffer, or if the next article, the next item or the passage's end comes before any word. Those cases are only tested.
+- **Nothing is lost, and nothing is held without a reason.** Whatever hasn't come out is in the holding buffer, apart from breaks and articles that no text has followed yet. After `push`, the buffer has at most `hold_limit` bytes. It's empty, or else begins at an article whose word hasn't ended, or at the comma before an open list's latest item. After `finish` it's empty. That a comma is never guessed too soon, and the count in `guesses`, are only tested.
+- **No text makes `push` or `finish` panic or hang,** unless memory runs out or one smoother handles more than 2^55 bytes (36 petabytes). Their marks are in order and between characters, as `render` requires.
+
+The proofs take these from the code, so they're only tested: the byte for each code, which characters make up a word, how an exception and a word that isn't ASCII are folded for comparing, and whether the built-in choice of article is good English.
+
+Also only tested: `expand_tags`, that marks nest and cover the right words, and that the prose is the same wherever fragments are cut. Besides examples, the tests compare random jumbles of text and codes with a plain model.
+
+`stet add` reports two calls of `panic`. One is for the limit above, or for 4 GB of exceptions, and the other checks the built-in exceptions during the build.
+
+To read the proofs, start with the claims in smoother.stet. They tie the input and output to a ledger (ledger.stet), which only takes prose that keeps the rules in rules.stet. proved.stet shows that those rule out stray commas and doubled breaks, and exceptions.stet has the claims on matching. The lemmas are in proofs/.
 
 ## Speed
 bench/main.stet times 32 MB of each kind of text. On one server core, plain description runs at about 6 GB/s, text that's dense with codes at 250 MB/s, and a mix in 24-byte scraps at 350 MB/s. The slowest that it tries, endlessly nested lists a byte at a time, runs at 15 MB/s.
