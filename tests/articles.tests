@@ -26,6 +26,13 @@ test "it has the capital and the styles of its own place" {
   expect smooth("[b][a]owl[/b]s") == "<bold>an owl</bold>s"
 }
 
+test "a style that ends right after it has the span that a typed article would give" {
+  expect smooth("[u]take [a][/u] apple") == "<underline>take an</underline> apple"
+  expect smooth("[b][list]x[item][a][/b]owl[end]") == "<bold>x and an</bold> owl"
+  expect smooth("[u][a][/u] [u]owl[/u]") == "<underline>an</underline> <underline>owl</underline>"
+  expect smooth("[list][b]x [a][/b][item]y[end]") == "<bold>x</bold> and y"
+}
+
 test "the author's exceptions win" {
   options = Options { exceptions: Exceptions.new(a: ["Oaxaca*", "hour"], an: ["herb"]) }
   expect smooth("[a]Oaxacan [a]hour [a]h[i]erb", options)
