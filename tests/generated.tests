@@ -70,7 +70,7 @@ test "it agrees with the model" (seed: u64, serial_comma: Bool) {
     prose = passage(edit filter, spelled(tokens))
     expected = model.smooth(tokens, serial_comma)
     expect prose.text == expected.text
-    for (at, styles) in expected.styles { expect styles_at(prose, at) == styles }
+    for at, styles in expected.styles { expect styles_at(prose, at) == styles }
     expect_tidy_marks(prose)
   }
 

@@ -17,8 +17,13 @@ fn is_one_of(token: Token, chars: Str) -> Bool { token is :char(char) and chars.
 pub const takes_a = "eb"
 pub const takes_an = "be*"
 
-// `styles` gives the styles at the position of each article and each of the author's characters.
-pub data Expected { text: Text = "", styles: List<(Int, Set<Style>)> = [] }
+// `styles` gives the styles at each byte of the text.
+pub data Expected { text: Text = "", styles: List<Set<Style>> = [] }
+
+fn Expected.add(edit self, text: Str, spans: [Span]) {
+  @text.add(text)
+  @styles.grow_to(@text.size, Set.of(spans.map(span => span.style)))
+}
 
 pub fn smooth(tokens: [Token], serial_comma: Bool) -> Expected {
   lists = lists_in(tokens)
@@ -26,25 +31,26 @@ pub fn smooth(tokens: [Token], serial_comma: Bool) -> Expected {
   separators = separators_in(lists, printed, serial_comma)
   var out = Expected {}, previous: Int? = none
   for at in printed {
+    spans = spans_after(tokens[..at])
     if previous is some(before) {
       needs_space = separators.has(at) or tokens[before] is :code(:article)
-      out.text.add(separators.get(at) else "")
-      out.text.add(gap_between(tokens, lists, before, at, needs_space))
+      unbroken = shared_start(spans_after(tokens[..before]), spans)
+      out.add(separators.get(at) else "", unbroken)
+      out.add(gap_between(tokens, lists, before, at, needs_space), unbroken)
     }
 
-    out.styles.push((out.text.size, styles_after(tokens[..at])))
     text = if tokens[at] is :char(char) {
       "{char}"
     } else {
       article(tokens, printed, separators, at)
     }
 
-    out.text.add(if begins_sentence(tokens, printed, at) { capitalized(text) } else { text })
+    out.add(if begins_sentence(tokens, printed, at) { capitalized(text) } else { text }, spans)
     previous = at
   }
 
   if previous is some(last) {
-    out.text.add(gap_between(tokens, lists, last, tokens.size, false))
+    out.add(gap_between(tokens, lists, last, tokens.size, false), [])
   }
 
   out
@@ -171,15 +177,29 @@ fn capitalized(text: Str) -> Text {
   }
 }
 
-fn styles_after(tokens: [Token]) -> Set<Style> {
-  Set.of(Style.all.filter(style => {
-    var depth = 0
-    for token in tokens {
+// A style, and the position of the code that turned it on.
+data Span { style: Style, since: Int }
+
+// Returns the styles that are still on, oldest first.
+fn spans_after(tokens: [Token]) -> List<Span> {
+  var spans = List<Span>()
+  for style in Style.all {
+    var starts = List<Int>()
+    for at, token in tokens {
       :code(code) = token else continue
-      if code.name == style.name { depth += 1 }
-      if depth > 0 and code.name.strip_prefix("end_") == style.name { depth -= 1 }
+      if code.name == style.name { starts.push(at) }
+      if code.name.strip_prefix("end_") == style.name { starts.pop() }
     }
 
-    depth > 0
-  }))
+    if starts.first() is some(since) { spans.push(Span { style, since }) }
+  }
+
+  spans.sorted_by(span => span.since)
+}
+
+// A span covers what's between two characters unless it ends there, or an older one does.
+fn shared_start(before: [Span], after: [Span]) -> List<Span> {
+  var size = 0
+  while size < before.size and after.get(size) == before[size] { size += 1 }
+  copy before[..size]
 }
