@@ -12,7 +12,7 @@ expect style_count == Style.all.size
 type Height = Int where 0 <= it <= style_count
 
 // Styles in the order that they were turned on, none of them twice.
-pub type Stack { slots: [Style; style_count] = [Style.italic; style_count], size: Height = 0 }
+type Stack { slots: [Style; style_count] = [Style.italic; style_count], size: Height = 0 }
 
 fn Stack.items(self) -> [Style] { @slots[..@size] }
 
@@ -28,11 +28,15 @@ fn Stack.remove(edit self, level: Size) {
   @size -= 1
 }
 
+// How the styles stood at a place whose text, if it gets any, is written later.
+type Reserved { wanted: Stack, begun: Height }
+
 pub type Styles {
   // Rules don't know about each other, so a style that's turned on twice takes two ends.
   depths: [Size; style_count] = [0; style_count],
-  pub readonly wanted: Stack = Stack {},
+  wanted: Stack = Stack {},
   begun: Height = 0,  // How many of the first styles in `wanted` have their begin mark.
+  reserved: Reserved? = none,
 }
   // Each style in `wanted` is on, and is there just once.
   claim every level in 0..@wanted.size { @depths[Int(@wanted.slots[level])] > 0 }
@@ -70,19 +74,25 @@ pub fn Styles.begin(edit self, edit draft: Draft) {
   @begun = @wanted.size
 }
 
-// An article is written late, but in the styles that were wanted when it was requested. Call these
-// two around it. No style can have begun since then, as no text has been written.
-pub fn Styles.begin_earlier(self, earlier: Stack, edit draft: Draft) {
-  for level in @begun..earlier.size { draft.mark(:begin, earlier.slots[level]) }
+// An article is written late or not at all, so its place is reserved. Styles then go on as if it
+// had been written, but their marks wait for the two calls below.
+pub fn Styles.reserve(edit self) {
+  @reserved = Reserved { wanted: @wanted, begun: @begun }
+  @begun = @wanted.size
 }
 
-pub fn Styles.end_earlier(edit self, earlier: Stack, edit draft: Draft) {
-  for level in @begun..min(earlier.size, @wanted.size) {
-    if earlier.slots[level] != @wanted.slots[level] { break }
-    @begun += 1
-  }
+// Call this just before text is written in the reserved place.
+pub fn Styles.begin_reserved(edit self, edit draft: Draft) {
+  edit place = @reserved else return
+  for level in place.begun..place.wanted.size { draft.mark(:begin, place.wanted.slots[level]) }
+  place.begun = place.wanted.size
+}
 
-  for level in reverse @begun..earlier.size { draft.mark(:end, earlier.slots[level]) }
+// Call this after that text, or when it turns out that there's none.
+pub fn Styles.end_reserved(edit self, edit draft: Draft) {
+  place = @reserved.take() else return
+  for level in reverse @begun..place.begun { draft.mark(:end, place.wanted.slots[level]) }
+  @begun = min(@begun, place.begun)
 }
 
 pub fn Styles.finish(edit self, edit draft: Draft) {
@@ -91,6 +101,9 @@ pub fn Styles.finish(edit self, edit draft: Draft) {
 }
 
 fn Styles.end_from(edit self, lowest: Size, edit draft: Draft) {
-  for level in reverse lowest..@begun { draft.mark(:end, @wanted.slots[level]) }
+  if @reserved is none {
+    for level in reverse lowest..@begun { draft.mark(:end, @wanted.slots[level]) }
+  }
+
   @begun = min(@begun, lowest)
 }

@@ -21,7 +21,7 @@ import ./rules {
   Asked, Kind, Piece, Scrap, are_requests, asked, is_capitalized, is_run, passage_end, strongest,
 }
 import ./runs
-import ./styles { Stack, Styles }
+import ./styles { Styles }
 import ./words
 
 // An article isn't written until visible text follows it, since an article alone would make an
@@ -29,7 +29,6 @@ import ./words
 type WaitingArticle {
   gap: Gap,
   wants_capital: Bool,
-  styles: Stack,
   list_depth: Size,
   requests_before: ProofOnly<List<u8>>,
 }
@@ -257,10 +256,10 @@ fn Writer.request_article(edit self) {
 
   @end_word()
   @drop_waiting_article()
+  @styles.reserve()
   @waiting_article = WaitingArticle {
     gap: replace(edit @gap, :nothing),
     wants_capital: replace(edit @wants_capital, false),
-    styles: @styles.wanted,
     list_depth: @lists.depth(),
     requests_before: @requests,
   }
@@ -271,6 +270,7 @@ fn Writer.drop_waiting_article(edit self) {
   article = @waiting_article.take() else return
   @gap = @gap.merge(article.gap)
   @wants_capital = @wants_capital or article.wants_capital
+  @styles.end_reserved(edit @draft)
 }
 
 fn Writer.end_item(edit self) {
@@ -407,9 +407,9 @@ fn Writer.write_waiting_article(edit self) {
   text = if article.wants_capital { "A" } else { "a" }
   @settle_before_comma()
   piece = @write_separator(text)
-  @styles.begin_earlier(article.styles, edit @draft)
+  @styles.begin_reserved(edit @draft)
   @draft.add(text)
-  @styles.end_earlier(article.styles, edit @draft)
+  @styles.end_reserved(edit @draft)
   @record(:article, proof_only([Code.article.byte]), proof_only(Piece { ..piece, shown: text }))
   @settle_article(@draft.end())  // This article is the next word for any before it.
   @ledger = proof_only(@ledger.with_article_held())
