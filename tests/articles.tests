@@ -51,6 +51,13 @@ test "an article with nothing after it is dropped, so its item is empty" {
   expect smooth("x\n[a]\n") == "x\n\n"
 }
 
+test "a dropped article doesn't cut a word short" {
+  expect smooth("[a]h[list][item][a][end]ouse") == "a house"
+
+  options = Options { exceptions: Exceptions.new(an: ["herbalist"]) }
+  expect smooth("[a]herb[list][item][a][end]alist", options) == "an herbalist"
+}
+
 test "an article doesn't take its word from the next item" {
   expect smooth("[list][a]???[item]egg[end]") == "a ??? and egg"
 }
