@@ -210,12 +210,9 @@ pub table Ending | rank: Int {
   phrase         | 2
 }
 
+// Requests only end a word if they ask for a break.
 pub spec fn ending_in(depth: Int, requests: [u8]) -> Ending {
-  if strongest(depth, requests) is not :nothing or requests.has(Code.article.byte) {
-    :word
-  } else {
-    :nothing
-  }
+  if strongest(depth, requests) is :nothing { :nothing } else { :word }
 }
 
 pub spec fn Scrap.ending(self) -> Ending {

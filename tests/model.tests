@@ -139,7 +139,8 @@ fn article(tokens: [Token], printed: [Int], separators: Map<Int, Text>, at: Int)
       )
     } else if word.is_empty() {
       if token is :code(:article) and printed.has(next) { return "an" }
-    } else if token is :char(_) | :code(:line | :paragraph | :article)
+    } else if token is :char(_) | :code(:line | :paragraph)
+        or printed.has(next)
         or is_stray_item(tokens, next) {
       break
     }
