@@ -185,8 +185,7 @@ fn Writer.read_request(edit self, byte: u8) {
 }
 
 fn Writer.act_on(edit self, byte: u8) {
-  spec ends_word =
-    byte == Code.article.byte or next_gap(:nothing, old @lists.depth(), byte) is not :nothing
+  spec ends_word = next_gap(:nothing, old @lists.depth(), byte) is not :nothing
 
   proved require @is_sound() and not @is_after_article() and not rules.is_visible(byte)
   claim @is_sound() and @has_only_settled(old self, if ends_word { :word } else { :nothing })
@@ -252,9 +251,6 @@ fn Writer.loosen_gap(edit self) {
 }
 
 fn Writer.request_article(edit self) {
-  proved require @is_sound() and not @is_after_article()
-
-  @end_word()
   @drop_waiting_article()
   @styles.reserve()
   @waiting_article = WaitingArticle {
@@ -405,6 +401,7 @@ fn Writer.write_waiting_article(edit self) {
   gap_after = replace(edit @gap, article.gap)
   @requests = article.requests_before
   text = if article.wants_capital { "A" } else { "a" }
+  @end_word()
   @settle_before_comma()
   piece = @write_separator(text)
   @styles.begin_reserved(edit @draft)
