@@ -15,6 +15,12 @@ test "it looks past styles, punctuation, breaks and empty items" {
   expect smooth("[a]“[a]pear a day” sign") == "an “a pear a day” sign"
 }
 
+test "characters that can't be seen don't change it" {
+  expect smooth("[a]U\u{2060}-boat, [a]x\u{2060}-ray") == "a U\u{2060}-boat, an x\u{2060}-ray"
+  expect smooth("[a]S\u{200e} bend") == "an S\u{200e} bend"
+  expect smooth("[a]\u{3164} apple") == "an \u{3164} apple"  // Unicode calls this blank a letter.
+}
+
 test "a letter in single quotes is still a letter, and a fraction is a word" {
   expect smooth("[a]'x', [a]‘U’, [a]F's worth") == "an 'x', a ‘U’, an F's worth"
   expect smooth("[a]½ ounce") == "a ½ ounce"
