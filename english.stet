@@ -3,6 +3,7 @@
 
 import unicode
 import ./exceptions { Article, Exceptions }
+import ./words
 
 // The built-in list is a field because a proof can't tell that a constant of its type has a value.
 pub type English { pub readonly authors: Exceptions, irregular: Exceptions }
@@ -43,8 +44,12 @@ const capital_consonants = ascii_set("BCDFGHJKLMNPQRSTVWXZ")
 const vowel_names = ascii_set("aefhilmnorsxAEFHILMNORSX")
 
 fn English.usual_article(self, word: Str) -> Article {
-  first = word.get(0) else return :a
   if @irregular.find(word) is some(article) { return article }
+  if word.bytes.is_ascii() { by_spelling(word) } else { by_spelling(words.as_seen(word)) }
+}
+
+fn by_spelling(word: Str) -> Article {
+  first = word.get(0) else return :a
   has_vowel_sound = if first >= 128 {
     is_accented_vowel(word.first_chars(1))
   } else if first.is_digit() {
@@ -74,7 +79,7 @@ fn is_vowel_number(number: Str) -> Bool {
 fn is_spelled_out(word: Str) -> Bool {
   require word.size > 0 and word[0] < 128
 
-  if word[1..] is "" | "'" | "’" | "'s" | "’s" { return true }
+  if word[1..] is "" | "'" | "'s" { return true }
   second = word[1]
   if second is '-' | '0'..='9' { return true }
   capital_consonants.has(word[0])

@@ -92,14 +92,17 @@ pub fn is_word(text: Str) -> Bool {
 }
 
 // Returns the same text for all the ways of typing a word, in any case.
-pub fn key(word: Str) -> Text {
+pub fn key(word: Str) -> Text { unicode.name_key(as_seen(word)) }
+
+// Returns a word without its invisible characters, and with plain apostrophes.
+pub fn as_seen(word: Str) -> Text {
   var plain = ""
   for char in word.chars {
     if unicode.is_default_ignorable(char) { continue }
     plain.push_char(if char == '’' { '\'' } else { char })
   }
 
-  unicode.name_key(plain)
+  plain
 }
 
 fn continues_word(char: Char) -> Bool {
@@ -110,6 +113,6 @@ fn continues_word(char: Char) -> Bool {
 
 fn is_letter_or_digit(char: Char) -> Bool {
   if Int(char) < 128 { return ascii_starts.has(u8(Int(char))) }
-  unicode.is_letter(char)
-    or unicode.category(char) is :decimal_number | :letter_number | :other_number
+  if unicode.is_letter(char) { return not unicode.is_default_ignorable(char) }
+  unicode.category(char) is :decimal_number | :letter_number | :other_number
 }
