@@ -45,6 +45,11 @@ test "the author's exceptions win" {
     == "a Oaxacan a hour an h<italic>erb</italic>"
 }
 
+test "an exception wins whichever hyphen was typed" {
+  options = Options { exceptions: Exceptions.new(a: [each("m-monster", "m\u{2011}monster")]) }
+  expect smooth("[a]m\u{2011}monster!", options) == "a m\u{2011}monster!"
+}
+
 test "the next article isn't part of the word" {
   options = Options { exceptions: Exceptions.new(an: ["herb"]) }
   expect smooth("[a]herb[a]day", options) == "an herba day"
