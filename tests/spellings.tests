@@ -19,9 +19,14 @@ fn invisible_char(edit rng: random.Rng) -> Char {
   Char.of(u32(bounds[rng.below(bounds.size)])) else panic("a range is bounded by characters")
 }
 
+fn lookalike(char: Char, edit rng: random.Rng) -> Char {
+  alike = ["-\u{2010}\u{2011}", "'’"].first_where(set => set.contains("{char}")) else return char
+  alike.char_list()[rng.below(alike.char_count())]
+}
+
 // Returns a word that looks the same.
 fn retyped(word: Str, edit rng: random.Rng) -> Text {
-  var chars = word.char_list()
+  var chars = word.char_list().map(char => lookalike(char, edit rng))
   for _ in 0..rng.below(3) {
     chars.insert(rng.below(chars.size + 1), invisible_char(edit rng))
   }
