@@ -94,20 +94,28 @@ pub fn is_word(text: Str) -> Bool {
 // Returns the same text for all the ways of typing a word, in any case.
 pub fn key(word: Str) -> Text { unicode.name_key(as_seen(word)) }
 
-// Returns a word without its invisible characters, and with plain apostrophes.
+// Returns a word without its invisible characters, and with plain hyphens and apostrophes.
 pub fn as_seen(word: Str) -> Text {
   var plain = ""
   for char in word.chars {
     if unicode.is_default_ignorable(char) { continue }
-    plain.push_char(if char == '’' { '\'' } else { char })
+    plain.push_char(plain_form(char))
   }
 
   plain
 }
 
+fn plain_form(char: Char) -> Char {
+  match char {
+    '’' => '\''
+    '\u{2010}' | '\u{2011}' => '-'  // A typesetter's hyphen, and one that doesn't break.
+    else => char
+  }
+}
+
 fn continues_word(char: Char) -> Bool {
   if Int(char) < 128 { return ascii_continues.has(u8(Int(char))) }
-  if char == '’' or is_letter_or_digit(char) { return true }
+  if plain_form(char) is '-' | '\'' or is_letter_or_digit(char) { return true }
   unicode.category(char) is :nonspacing_mark | :spacing_mark or unicode.is_default_ignorable(char)
 }
 
