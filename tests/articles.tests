@@ -50,6 +50,11 @@ test "an exception wins whichever hyphen was typed" {
   expect smooth("[a]m\u{2011}monster!", options) == "a m\u{2011}monster!"
 }
 
+test "an exception still wins once its word has been given a capital" {
+  options = Options { exceptions: Exceptions.new(a: ["ılık"]) }
+  expect smooth("[a]ılık, [a][cap]ılık", options) == "a ılık, a Ilık"
+}
+
 test "the next article isn't part of the word" {
   options = Options { exceptions: Exceptions.new(an: ["herb"]) }
   expect smooth("[a]herb[a]day", options) == "an herba day"
