@@ -14,3 +14,12 @@ test "anything else ends one" {
   char = each(" ", "/", ":", "@", "[", "_", "`", "\{", "\u{0}", "\u{7f}", "\u{a0}", "—", "”", "🗝")
   expect start("{char}x") == char.size and end("x{char}y") == 1 and end("é{char}y") == 2
 }
+
+test "every character has the same key in either case" {
+  for point in 0..=0x10ffff {
+    char = Char.of(u32(point)) else continue
+    for other in [unicode.title_char(char), unicode.upper_char(char), unicode.lower_char(char)] {
+      if other != char { expect key("{other}") == key("{char}") }
+    }
+  }
+}
