@@ -92,7 +92,10 @@ pub fn is_word(text: Str) -> Bool {
 }
 
 // Returns the same text for all the ways of typing a word, in any case.
-pub fn key(word: Str) -> Text { unicode.name_key(as_seen(word)) }
+pub fn key(word: Str) -> Text {
+  // I is the capital of both i and ı, and İ is another of i, so all four have to be alike.
+  unicode.name_key(as_seen(word).replace("ı", "i")).replace("i\u{307}", "i")
+}
 
 // Returns a word without its invisible characters, and with plain hyphens and apostrophes.
 pub fn as_seen(word: Str) -> Text {
