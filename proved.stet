@@ -20,6 +20,16 @@ pub proof fn no_stray_comma(story: Ledger, at: Int) {
   new_item_needs_a_list(story.scraps[at].depth, story.scraps[at].requests)
 }
 
+// An article is never all that's printed for an item: the author's text is next, in the same item.
+pub proof fn no_lone_article(story: Ledger, at: Int) {
+  require 0 < at < story.scraps.size and story.scraps[at - 1].kind is :article
+
+  spec next = story.scraps[at]
+
+  claim next.kind is :text and story.pieces[at].separator == ""
+  claim asked(next.depth, next.requests).lowest == next.depth
+}
+
 // An empty item can be left out, and the next text gets a separator in just the same cases. That
 // goes for the first item of a list, the last, and any in between.
 pub proof fn empty_item_changes_nothing(

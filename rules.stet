@@ -142,10 +142,12 @@ pub spec fn Scrap.begins_item(self) -> Bool {
 }
 
 // There's one separator between two items that have text, however many empty ones come between
-// them, and there's none anywhere else.
+// them, and there's none anywhere else. An article only counts if text follows it in its item.
 pub spec fn joins_items(scrap: Scrap, piece: Piece) -> Bool {
   (piece.separator != "") == scrap.begins_item()
-    and not (scrap.begins_item() and scrap.follows is :article)
+    and if scrap.follows is :article {
+      not scrap.begins_item() and asked(scrap.depth, scrap.requests).lowest == scrap.depth
+    }
 }
 
 // Whether the list at this level (the outermost is 0) stays open, and gets no new item.

@@ -84,6 +84,7 @@ spec fn Writer.is_ready_for_text(self) -> Bool {
       .merge(if rules.last_kind(@ledger.scraps) is :article { :space } else { :nothing })
     and @has_ended(rules.ending_in(@first_depth(), @requests))
     and not (@is_after_article() and (all.has_new_item or @held_article?.has_word == true))
+    and (not @is_after_article() or all.lowest == @first_depth())
     and (not all.has_new_item or @lists.started() == all.lowest)
     and (every level in @lists.levels { level < all.lowest })
     and all.article_depth is none
