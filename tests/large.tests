@@ -15,6 +15,13 @@ test "the default limit holds exactly 4096 bytes" {
   expect smooth("[list]x[item]{item}y[end]") == "x, {item}y"
 }
 
+test "any other limit holds exactly that many bytes, even across blocks" {
+  options = Options { hold_limit: each(3, 100, 4097, 40_000) }
+  item = "y".repeat(options.hold_limit - 2)
+  expect smooth("[list]x[item]{item}[end]", options) == "x and {item}"
+  expect smooth("[list]x[item]{item}y[end]", options) == "x, {item}y"
+}
+
 test "the smallest and largest limits work" {
   typed = "[list][a]egg[item][a]owl[end]"
   expect smooth(typed, Options { hold_limit: 0 }) == "a egg, a owl"

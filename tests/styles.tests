@@ -1,5 +1,5 @@
 import smoother { Mark, Prose, Smoother, expand_tags }
-import ./helpers { smooth }
+import ./helpers { say, smooth }
 
 test "marks hug the visible text" {
   expect smooth("a[i] very odd [/i]day") == "a <italic>very odd</italic> day"
@@ -32,4 +32,19 @@ test "a mark counts bytes from the start of the caller's prose" {
   out.clear()
   filter.push(expand_tags("en[/b]"), edit out)
   expect out == Prose { text: "en", marks: [Mark { at: 2, edge: :end, style: :bold }] }
+}
+
+test "a style's end comes out even while the text after it is held" {
+  var filter = Smoother.new()
+  expect say(edit filter, "[list][b]x[/b][item]y") == "<bold>x</bold>"
+}
+
+test "hand-made marks aren't sound if they're out of order, inside a character or past the end" {
+  (begin, end, is_sound) =
+    each((0, 3, true), (2, 2, true), (3, 2, false), (1, 2, false), (0, 4, false))
+  marks: List<Mark> = [
+    Mark { at: begin, edge: :begin, style: :bold },
+    Mark { at: end, edge: :end, style: :bold },
+  ]
+  expect Prose { text: "éx", marks }.has_sound_marks() == is_sound
 }
