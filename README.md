@@ -59,8 +59,8 @@ These are proved of the text that `push` and `finish` give out, for any input, a
 
 - **Your words all come out, once each and in order.** The only change to them is a capital, and all that's added is articles, list separators and breaks. Which letter gets a capital is only tested.
 - **Neighboring breaks give one, the strongest.** The prose never has a doubled blank line or space, or a space at either end of a line. A passage's first break is dropped, and so is a space at a list's end if closing punctuation or the passage's end is next.
-- **An empty item leaves no comma.** There's one separator between two items that have text, and none anywhere else. Whether it reads ",", "and" or "or" is only tested, and so is `serial_comma`.
-- **An article follows the whole of the next word, and your exceptions win.** If any entry matches that word, the best match is found, and its article is printed. Otherwise the built-in choice is. The proof allows either article if the word overflows the holding buffer, or if the next article, the next item or the passage's end comes before any word. Those cases are only tested.
+- **An empty item leaves no comma.** There's one separator between two items that have text, and none anywhere else. An article alone doesn't count as text. Whether it reads ",", "and" or "or" is only tested, and so is `serial_comma`.
+- **An article follows the whole of the next word, and your exceptions win.** If any entry matches that word, the best match is found, and its article is printed. Otherwise the built-in choice is. A word also ends where another article is printed. The proof allows either article if the word overflows the holding buffer, or if the next article, the next item or the passage's end comes before any word. Those cases are only tested.
 - **Nothing is lost, and nothing is held without a reason.** Whatever hasn't come out is in the holding buffer, apart from breaks and articles that no text has followed yet. After `push`, the buffer has at most `hold_limit` bytes. It's empty, or else begins at an article whose word hasn't ended, or at the comma before an open list's latest item. After `finish` it's empty. That a comma is never guessed too soon, and the count in `guesses`, are only tested.
 - **No text makes `push` or `finish` panic or hang,** unless memory runs out or one smoother handles more than 2^55 bytes (36 petabytes). Their marks are in order and between characters, as `render` requires.
 
@@ -70,7 +70,9 @@ Also only tested: `expand_tags`, that marks nest and cover the right words, and 
 
 `stet add` reports two calls of `panic`. One is for the limit above, or for 4 GB of exceptions, and the other checks the built-in exceptions during the build.
 
-To read the proofs, start with the claims in smoother.stet. They tie the input and output to a ledger (ledger.stet), which only takes prose that keeps the rules in rules.stet. proved.stet shows that those rule out stray commas and doubled breaks, and exceptions.stet has the claims on matching. The lemmas are in proofs/.
+To read the proofs, start with the claims in smoother.stet. They tie the input and output to a ledger (ledger.stet), which only takes prose that keeps the rules in rules.stet. proved.stet shows that those rule out stray commas, lone articles and doubled breaks, and exceptions.stet has the claims on matching. The lemmas are in proofs/.
 
 ## Speed
 bench/main.stet times 32 MB of each kind of text. On one server core, plain description runs at about 6 GB/s, text that's dense with codes at 250 MB/s, and a mix in 24-byte scraps at 350 MB/s. The slowest that it tries, endlessly nested lists a byte at a time, runs at 15 MB/s.
+
+Ending a list moves the text that's held after its comma, so a very large `hold_limit` makes deep nesting slow. Lists nested 80,000 deep take 7 ms with the default, and 7 s with no limit to speak of.
