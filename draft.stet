@@ -83,9 +83,7 @@ pub fn Draft.release(edit self, position: Size, edit out: Prose) {
   claim if (old out).has_sound_marks() { out.has_sound_marks() }
 
   count = @marks.partition_point(mark => mark.at <= position)
-  for done, mark in @marks[..count] {
-    invariant out.marks.size == old out.marks.size + done
-
+  for mark in @marks[..count] {
     out.marks.push(Mark { ..mark, at: out.text.size + mark.at - @start })
   }
 

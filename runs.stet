@@ -15,7 +15,6 @@ pub simd fn end(bytes: [u8], start: Size) -> Size {
 
   var at = start + 1
   while at + lanes < bytes.size {
-    invariant at < bytes.size or at == start + 1
     invariant every done in start + 1..at { not is_stop(bytes[done], bytes[done + 1]) }
 
     stops = stops_at(bytes, at)

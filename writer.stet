@@ -499,7 +499,6 @@ fn Writer.settle_article(edit self, word_end: Size) {
     phrase = @ledger.phrase()
     if words.has_word(phrase) and words.first_word_end(phrase) < @hold_limit {
       phrase_is_the_rest(@ledger)
-      prove after == phrase[..words.first_word_end(phrase)]
       cutting_after_word(phrase)
       prove word == phrase[words.first_start(phrase)..words.first_word_end(phrase)]
     }

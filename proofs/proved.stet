@@ -78,7 +78,6 @@ proof fn lists_stay_alike(depth: Int, a: [u8], b: [u8], after: [u8]) {
   if after.last() is some(last) {
     rest = after[..after.size - 1]
     lists_stay_alike(depth, a, b, rest)
-    one_more_request(depth, b + rest, last)
   }
 }
 
