@@ -1,23 +1,19 @@
 # Notes
 
 ## Open questions
-- SPEC.md doesn't say which control bytes the writers' circle uses, or which styles it has. This package invents both. If the circle already has texts, codes.stet is the one place in the code that gives the bytes.
-- SPEC.md doesn't say what happens when the holding buffer fills. A story shouldn't stop or lose words over a comma, so the smoother guesses, counts the guess and carries on.
-- Should breaks collapse across `finish`? A passage drops its first break, on the view that the player's input comes between. So `one`, `finish`, `[para]two` prints "onetwo", which would hurt at a "press any key" pause. It could print whatever the last passage's break left owing.
-- Is an item empty if a reader can't see its text? A no-break space, a zero-width character, a byte order mark or an unknown control byte counts as text, so an item of just that gets a comma ("x, , and y"), and one between two breaks keeps both. They could pass through without counting, though a blank row of a map would then collapse.
-- Will stories hold terminal escapes? They aren't recognized, so an article before `ESC[1mapple` goes by "1mapple". They could be skipped.
-- Should an article wait for a second article that is, or ends, its word? In `[a]“[a]owl` the first goes by "a" and not "an", which only matters if the exceptions tell those two apart. In `[a]h[a]day` it goes by "h" and not "ha". Waiting would mean holding a chain of articles.
-- Should "bounded" cover how deep lists nest? Each open list takes about 16 bytes until it or its passage ends, and the hold limit doesn't count them. A limit on depth would have to guess or fail past it.
+- Should a prompt keep its space in a clause that was never closed? A passage's end ends the clause first, just as `[/clause]` would, so `[clause]> ` prints ">". A list that was never closed keeps that space, and a clause could too.
 
 ## Rules that must always hold
-1. My words all come out, once each, in the order that I wrote them.
+1. My words all come out, once each, in the order that I wrote them, apart from those in a stretch that a clause leaves out.
 2. Break requests that are next to each other give one break, the strongest. I never see a doubled blank line.
 3. An empty list item leaves no stray comma.
 4. "A" or "an" follows the next word that a reader sees, and my exceptions always win.
-5. Prose is only held back for an article's word or a list's latest item, and never more than the holding buffer's limit.
+5. Prose is only held back for an article's word, a list's latest item or a clause's count, and never more in all than the holding buffer's limit.
 6. It makes no difference where the engine cuts my text into fragments.
 7. Every style that begins also ends, and covers just the words that I put in it.
 8. No text can stop my story.
+9. Unless a guess is counted, a clause prints just the wording that fits the number of items that its list has with text.
+10. A stretch that's left out leaves no stray comma, lone article or doubled blank line.
 
 ## Other rules
 - Fragments are UTF-8 text, so they're cut between characters.
@@ -35,3 +31,7 @@
 - A space just before a list's end is dropped if the passage's end comes next, or one of these closing marks: `. , ; : ! ? ) ] ” …`
 - Outside a list, an item code asks for a space. An end with no list or style to end is ignored.
 - A style that's turned on twice takes two ends. A style's span is never empty, and never begins or ends with a break. If two overlap, the inner one ends with the outer, and begins again at the next text.
+- A clause's end drops the space before it in the same cases as `[end]`, whatever ended the clause.
+- An item or end code of a list around a clause ends the clause even from a stretch that's left out. With no list open at all, neither code ends a clause.
+- When waiting text doesn't fit beside a held comma or article, it's the clause that's guessed. Of nested clauses, the outermost that's keeping anything waiting is guessed first, and the next only if there's still no room.
+- An item that holds an unsettled clause counts as soon as that clause has text both for none and for many, since some is then sure to be kept.
