@@ -23,7 +23,8 @@ fn main() {
 ```
 
 - `push` adds whatever is settled to `out`. To stream, show `out` and call `out.clear()` after each push.
-- `finish` ends a passage, closing its lists and styles. Call it before you wait for the player.
+- `finish` ends a passage, closing its lists and styles. End a passage only where the player types a line, or the story ends. At a "press any key" pause, just show what has come out, and breaks still collapse across it.
+- Invisible characters, byte order marks and terminal escapes count as text, so the engine should strip them.
 - `out.marks` has a `Mark { at, edge, style }` for each `:begin` and `:end`, where `at` counts bytes of `out.text`. Marks nest like brackets, and `out.render(mark => …)` writes them into the text. If you edit the marks yourself, keep `out.has_sound_marks()` true, or `render` panics.
 
 demo/main.stet streams a small scene. Build it with `stet build demo/main.stet -o tmp/demo`, and run `tmp/demo`.
@@ -53,6 +54,8 @@ Spaces and newlines are break requests too. Neighboring requests collapse into t
 | `hold_limit` | 4096 | The most bytes of prose that are held back |
 
 An article is held until its word ends, and a list's latest item (unless it's the first) until the next has text or the list ends. If that would pass the limit, the smoother guesses, and adds one to `story.guesses`. The article then goes by as much of its word as fits, and the item gets a plain comma, even if it turns out to be the last.
+
+Nesting has no limit, and takes memory outside the hold limit.
 
 ## What's proved and what's tested
 These are proved of the text that `push` and `finish` give out, for any input, any options and any way of cutting the fragments. Each says where its proof stops.

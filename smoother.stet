@@ -105,7 +105,7 @@ pub fn Smoother.push(edit self, fragment: Str, edit out: Prose) {
 }
 
 // Ends the passage, and adds the rest of it to `out`, with the break that was requested last. Call
-// it before you wait for the player. The next fragment starts a new passage.
+// it only where the player types a line, or the story ends. The next fragment starts a new passage.
 pub fn Smoother.finish(edit self, edit out: Prose) {
   claim @held() == 0
   claim @input() == old @input() + [passage_end] and @writer.requests == ""
