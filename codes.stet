@@ -18,6 +18,12 @@ pub table Code  | byte: Ascii | tag: Str {
   choice        | 0x1d        | "[choice]"
   item          | 0x1e        | "[item]"
   end_list      | 0x1f        | "[end]"
+  clause        | 0x05        | "[clause]"
+  end_clause    | 0x06        | "[/clause]"
+  if_none       | 0x0e        | "[none]"
+  if_one        | 0x0f        | "[one]"
+  if_many       | 0x18        | "[many]"
+  if_any        | 0x19        | "[any]"
 }
 
 pub Code is Shown {

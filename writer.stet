@@ -235,6 +235,8 @@ fn Writer.obey(edit self, code: Code) {
       @end_list()
       @loosen_gap()
     }
+    // The writer is never inside a clause, so these mean nothing to it.
+    :clause | :end_clause | :if_none | :if_one | :if_many | :if_any => {}
   }
 }
 

@@ -20,6 +20,12 @@ const documented: List<(Code, Text, Text)> = [
   (:choice, "\u{1d}", "[choice]"),
   (:item, "\u{1e}", "[item]"),
   (:end_list, "\u{1f}", "[end]"),
+  (:clause, "\u{5}", "[clause]"),
+  (:end_clause, "\u{6}", "[/clause]"),
+  (:if_none, "\u{e}", "[none]"),
+  (:if_one, "\u{f}", "[one]"),
+  (:if_many, "\u{18}", "[many]"),
+  (:if_any, "\u{19}", "[any]"),
 ]
 
 test "each code has its documented byte and tag" {
