@@ -10,6 +10,7 @@ import ./draft { grow_alike }
 import ./exceptions
 import ./limits { out_of_room }
 import ./prose
+import ./reader { Reader }
 import ./rules { are_requests, passage_end }
 import ./writer { Writer }
 
@@ -50,15 +51,16 @@ pub type Smoother {
   // How many choices have been made early, because they would have passed the hold limit.
   pub readonly guesses: Size = 0,
 
-  writer: Writer,
+  reader: Reader,
 }
-  claim @hold_limit == @writer.hold_limit and @guesses == @writer.guesses
-  claim @writer.is_sound() and @writer.has_heard()
+  claim @hold_limit == @reader.writer.hold_limit and @guesses == @reader.writer.guesses
+  claim @reader.writer.is_sound() and @reader.writer.has_heard()
   // The ledger's scraps are the whole input, apart from requests that no text has followed yet. Its
   // pieces are the whole output, and then what's held. So its rules are about the real prose.
-  claim @input() == @writer.ledger.input() + @writer.requests and are_requests(@writer.requests)
-  claim @output().is_prefix_of(@writer.ledger.output())
-  claim @output().size + @held() == @writer.ledger.output().size
+  claim @input() == @reader.writer.ledger.input() + @reader.writer.requests
+    and are_requests(@reader.writer.requests)
+  claim @output().is_prefix_of(@reader.writer.ledger.output())
+  claim @output().size + @held() == @reader.writer.ledger.output().size
   claim every method {
     identical(@exceptions(), old @exceptions()) and @hold_limit == old @hold_limit
   }
@@ -69,7 +71,7 @@ pub fn Smoother.new(take options: Options = Options {}) -> Smoother {
 
   Smoother {
     hold_limit: options.hold_limit,
-    writer: Writer.new(options.exceptions, options.serial_comma, options.hold_limit),
+    reader: Reader.new(Writer.new(options.exceptions, options.serial_comma, options.hold_limit)),
   }
 }
 
@@ -77,7 +79,7 @@ pub fn Smoother.new(take options: Options = Options {}) -> Smoother {
 pub fn Smoother.push(edit self, fragment: Str, edit out: Prose) {
   // Text is only held from a comma or an article that later text could change.
   claim @held() <= @hold_limit and @hold_limit == old @hold_limit
-  claim @held() == 0 or @writer.is_unsettled_at(@output().size)
+  claim @held() == 0 or @reader.writer.is_unsettled_at(@output().size)
 
   // All of the fragment goes into the ledger, and `out` gets just what comes out of it.
   claim @input() == old @input() + fragment.bytes
@@ -90,43 +92,41 @@ pub fn Smoother.push(edit self, fragment: Str, edit out: Prose) {
   var done = 0
   for end in block_size..fragment.size by block_size {
     invariant done <= end - block_size and fragment.is_boundary(done)
-    invariant @writer.input() == old @input() + fragment.bytes[..done]
-    invariant grow_alike(old @output(), @writer.output(), old out.text, out.text)
+    invariant @reader.writer.input() == old @input() + fragment.bytes[..done]
+    invariant grow_alike(old @output(), @reader.writer.output(), old out.text, out.text)
 
     block = fragment.first_bytes(end)[done..]
     done += block.size
-    @writer.read_block(block)
-    @writer.release(edit out)
+    @reader.read_block(block, edit out)
   }
 
-  @writer.read_block(fragment[done..])
-  @writer.release(edit out)
-  @guesses = @writer.guesses
+  @reader.read_block(fragment[done..], edit out)
+  @guesses = @reader.writer.guesses
 }
 
 // Ends the passage, and adds the rest of it to `out`, with the break that was requested last. Call
 // it only where the player types a line, or the story ends. The next fragment starts a new passage.
 pub fn Smoother.finish(edit self, edit out: Prose) {
   claim @held() == 0
-  claim @input() == old @input() + [passage_end] and @writer.requests == ""
+  claim @input() == old @input() + [passage_end] and @reader.writer.requests == ""
   claim grow_alike(old @output(), @output(), old out.text, out.text)
 
   claim if (old out).has_sound_marks() { out.has_sound_marks() }
   claim never panics except [out_of_room]
   claim terminates
 
-  @writer.finish(edit out)
-  @guesses = @writer.guesses
+  @reader.finish(edit out)
+  @guesses = @reader.writer.guesses
 }
 
 // All the fragments that have been pushed, with a `passage_end` for each `finish`.
-spec fn Smoother.input(self) -> [u8] { @writer.input() }
+spec fn Smoother.input(self) -> [u8] { @reader.writer.input() }
 
 // All the text that has been added to an `out`.
-spec fn Smoother.output(self) -> [u8] { @writer.output() }
+spec fn Smoother.output(self) -> [u8] { @reader.writer.output() }
 
 // The exceptions that the ledger judges articles by.
-spec fn Smoother.exceptions(self) -> Exceptions? { @writer.ledger.setup.english?.authors }
+spec fn Smoother.exceptions(self) -> Exceptions? { @reader.writer.ledger.setup.english?.authors }
 
 // Returns how many bytes of prose are being held back.
-pub fn Smoother.held(self) -> Size { @writer.held() }
+pub fn Smoother.held(self) -> Size { @reader.held() }

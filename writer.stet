@@ -122,6 +122,8 @@ fn Writer.write_last_gap(edit self) {
 
 pub fn Writer.held(self) -> Size { @draft.size() }
 
+pub fn Writer.is_in_list(self) -> Bool { @lists.depth() > 0 }
+
 pub fn Writer.release(edit self, edit out: Prose) {
   proved require @is_sound() and @has_heard()
   claim @is_sound() and @has_heard()
@@ -144,8 +146,6 @@ pub fn Writer.read_block(edit self, block: Str) {
   claim @is_sound() and @has_heard()
   claim @input() == old @input() + block.bytes
 
-  // So a run has no codes in it, and a request is a whole character.
-  proof codes.only_low_bytes_are_requests()
   var at = 0
   while at < block.size {
     // Between runs and requests, the writer is in a state that could end a push.
@@ -154,16 +154,27 @@ pub fn Writer.read_block(edit self, block: Str) {
     // No byte is skipped or read twice.
     invariant @input() == old @input() + block.bytes[..at]
 
-    var end = at + 1
-    if codes.meanings[block[at]] is :text {
-      end = runs.end(block, at)
-      @write_run(block[at..end])
-    } else {
-      @read_request(block[at])
-    }
-
-    at = end
+    at = @read_next(block, at)
   }
+}
+
+// Reads the run or the request at a position, and returns where it ends.
+pub fn Writer.read_next(edit self, block: Str, at: Size) -> Size {
+  proved require @is_sound() and @has_heard() and at < block.size and block.is_boundary(at)
+  claim @is_sound() and @has_heard() and at < result <= block.size and block.is_boundary(result)
+  claim @input() == old @input() + block.bytes[at..result]
+
+  // So a run has no codes in it, and a request is a whole character.
+  proof codes.only_low_bytes_are_requests()
+  var end = at + 1
+  if codes.meanings[block[at]] is :text {
+    end = runs.end(block, at)
+    @write_run(block[at..end])
+  } else {
+    @read_request(block[at])
+  }
+
+  end
 }
 
 fn Writer.read_request(edit self, byte: u8) {

@@ -1,4 +1,104 @@
-import ./helpers { smooth }
+import smoother { Smoother }
+import ./helpers { finish, say, smooth }
+
+fn room(items: Str) -> Text {
+  "[clause]There [one]is[many]are[any] [list]{items}[end] here.[none]The room is bare.[/clause]"
+}
+
+test "the wording fits the number of items that have text" {
+  expect smooth(room("[item][a][item]")) == "The room is bare."
+  expect smooth(room("[item][a][item][a]owl")) == "There is an owl here."
+  expect smooth(room("[item][a]owl[item][item][a]key")) == "There are an owl and a key here."
+}
+
+test "breaks collapse across a clause that keeps nothing" {
+  typed = "Hall[para][clause]You see [list][item][a][end].[/clause][para]Exits"
+  expect smooth(typed) == "Hall\n\nExits"
+}
+
+test "a capital goes to the first word that's kept" {
+  verbs = "[one]waits[many]wait[none]nobody waits[/clause]."
+  expect smooth("[cap][clause][list][a]owl[item][a]troll[end] {verbs}")
+    == "An owl and a troll wait."
+  expect smooth("[cap][clause][list][end] {verbs}") == "Nobody waits."
+}
+
+test "articles and styles go by what's kept" {
+  typed = "You find [a][clause][none][i]honest[/i] thief[any][b]sack[/b] of [list][end][/clause]."
+  expect smooth(typed) == "You find an <italic>honest</italic> thief."
+}
+
+test "clauses nest, and an item has text only if some is kept" {
+  within = "[clause](in which [one]is[many]are[any] [list]"
+  box = "[a]box {within}[a]apple[end])[/clause]"
+  bag = "[a]bag {within}[end])[/clause]"
+  expect smooth("You have [list]{box}[item]{bag}[end].")
+    == "You have a box (in which is an apple) and a bag."
+  expect smooth(room("[clause]crumbs of [list][end][item][a]owl")) == "There is an owl here."
+  expect smooth(room("[clause][none]dust[any][list][end][item]ash"))
+    == "There are dust and ash here."
+}
+
+test "only the first list in a stretch for any counts, outside any inner clause" {
+  verbs = "[none] 0[one] 1[many] 2"
+  expect smooth("[clause][list]x[end] [list]y[item]z[end]{verbs}") == "x y and z 1"
+  expect smooth("[clause][one][list]x[item]y[any] [choice]z{verbs}") == "x and y z 1"
+  expect smooth("[clause][clause][list]x[/clause]{verbs}") == "x 2"
+}
+
+test "a clause with no list counts as many, a passage's end ends one, and neither is a guess" {
+  (typed, expected) = each(
+    ("[clause]Bells [one]rings[many]ring[none]no[/clause].", "Bells ring."),
+    (
+      "[one]Go [clause][one]this way[many]these ways[any]: [choice]up[item]down",
+      "Go these ways: up or down",
+    ),
+  )
+  var filter = Smoother.new()
+  expect say(edit filter, typed) + finish(edit filter) == expected and filter.guesses == 0
+}
+
+test "a switch or a clause's end ends the lists begun in its stretch" {
+  ending = each("[any]", "[many]", "[/clause]")
+  expect smooth("[list][clause][list]v[item][choice]w[item]x{ending}![item]z")
+    == "v and w or x! and z"
+}
+
+test "a list around a clause ends it, even from a stretch that's left out" {
+  expect smooth("[list]x[clause][one]no[clause]no[item]y[clause][none]no[end]!") == "x and y!"
+  expect smooth("[list]x[clause][one][list]no[item]no[end]no[many]y[end]") == "xy"
+}
+
+test "with no list open, an item or an end doesn't end a clause" {
+  expect smooth("[clause]x[item]y[end][one]no[item]no[end]no[/clause].") == "x y."
+}
+
+test "a space before a clause's end is like one before a list's" {
+  clause = each("[clause]x [/clause]", "x [clause][/clause]", "x [clause][none]y[/clause]")
+  expect smooth("{clause}.") == "x." and smooth("{clause} .") == "x ."
+  expect smooth("{clause}z") == "x z" and smooth(clause) == "x"
+  expect smooth("[clause]> ") == ">" and smooth("[clause][/clause]> ") == "> "
+}
+
+test "text comes out as soon as it's known to be kept" {
+  var filter = Smoother.new()
+  expect say(edit filter, "[clause]There [one]is[many]are[any] [list]") == ""
+  expect say(edit filter, "tea") == "There"
+  expect say(edit filter, "[item]j") == " are tea"
+  expect say(edit filter, "am[end] here.") == " and jam here." and filter.held() == 0
+}
+
+test "an empty stretch keeps nothing waiting" {
+  var filter = Smoother.new()
+  expect say(edit filter, "[clause][one][many][any][list]tea") == "tea" and filter.held() == 0
+}
+
+test "an item counts once its clause is sure to keep some text" {
+  var filter = Smoother.new()
+  expect say(edit filter, "[clause]See [list][clause]crumbs[none]") == ""
+  expect say(edit filter, "dust") == "See"
+  expect say(edit filter, "[any][list][end]") == " dust"
+}
 
 test "outside a clause, switches and a clause's end are ignored" {
   stray = each("[none]", "[one]", "[many]", "[any]", "[/clause]")

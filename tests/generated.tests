@@ -2,6 +2,7 @@
 
 import random
 import smoother { Code, Exceptions, Options, Prose, Smoother, Style }
+import ./clause_model
 import ./helpers { passage }
 import ./model { Token }
 
@@ -9,14 +10,26 @@ import ./model { Token }
 const visible_chars: Text =
   model.alphanumerics + model.joiners + model.closing_marks + model.opening_marks
 
+// This has no clause, so all of its words are kept.
 fn jumble(edit rng: random.Rng) -> List<Token> {
+  rare_codes = Code.all.filter(code => code is not :clause)
   chars = "{visible_chars}{model.blanks}bbbbeeeex   \n".char_list()
   codes = [Code.article, :article, :list, :item, :item, :item, :end_list]
   List.filled_by(rng.below(60), _ => match rng.below(5) {
-    0 => Token.code(Code.all[rng.below(Code.all.size)])
+    0 => Token.code(rare_codes[rng.below(rare_codes.size)])
     1 | 2 => Token.code(codes[rng.below(codes.size)])
     else => Token.char(chars[rng.below(chars.size)])
   })
+}
+
+fn jumble_with_clauses(edit rng: random.Rng) -> List<Token> {
+  codes = [Code.clause, :clause, :end_clause, :if_none, :if_one, :if_many, :if_any, :if_any, :list]
+  var tokens = jumble(edit rng)
+  for _ in 0..rng.below(30) {
+    tokens.insert(rng.below(tokens.size + 1), :code(codes[rng.below(codes.size)]))
+  }
+
+  tokens
 }
 
 fn spelled(tokens: [Token]) -> Text {
@@ -65,10 +78,10 @@ fn authors_chars(text: Str) -> List<Char> {
 
 test "it agrees with the model" (seed: u64, serial_comma: Bool) {
   var rng = random.new(seed), filter = with_options(4096, serial_comma)
-  for _ in 0..20 {
-    tokens = jumble(edit rng)
+  for round in 0..40 {
+    tokens = if round < 20 { jumble(edit rng) } else { jumble_with_clauses(edit rng) }
     prose = passage(edit filter, spelled(tokens))
-    expected = model.smooth(tokens, serial_comma)
+    expected = model.smooth(clause_model.kept(tokens), serial_comma)
     expect prose.text == expected.text
     for at, styles in expected.styles { expect styles_at(prose, at) == styles }
     expect_tidy_marks(prose)
@@ -125,9 +138,12 @@ test "what hasn't come out fits the holding buffer, however the text is cut" (
 // The model only knows a few characters, so this draws from all of Unicode.
 test "any characters come out in order, however they're cut" (seed: u64, chars: List<Char>) {
   var rng = random.new(seed), tokens = jumble(edit rng)
-  for char in chars { tokens.insert(rng.below(tokens.size + 1), :char(char)) }
+  for char in chars {
+    token = Code.all.first_where(code => "{code}" == "{char}").map(code => Token.code(code))
+    tokens.insert(rng.below(tokens.size + 1), token else :char(char))
+  }
+
   var filter = with_options(rng.below(16), true)
-  text = spelled(tokens)
-  prose = passage(edit filter, text)
-  expect authors_chars(prose.text) == authors_chars(text)
+  prose = passage(edit filter, spelled(tokens))
+  expect authors_chars(prose.text) == authors_chars(spelled(clause_model.kept(tokens)))
 }

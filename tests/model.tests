@@ -56,7 +56,7 @@ pub fn smooth(tokens: [Token], serial_comma: Bool) -> Expected {
   out
 }
 
-fn is_visible(token: Token) -> Bool { token is :char(_) and not is_one_of(token, blanks) }
+pub fn is_visible(token: Token) -> Bool { token is :char(_) and not is_one_of(token, blanks) }
 
 fn begins_word(token: Token) -> Bool { is_one_of(token, alphanumerics) }
 

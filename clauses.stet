@@ -1,0 +1,141 @@
+// Reads clauses, and passes on what they keep as if it had been typed plainly. The writer never
+// sees the rest, so articles, breaks, styles and lists go by what's kept.
+
+import ./clause { Clause }
+import ./codes { Code }
+import ./counts { Counts }
+import ./limits { out_of_room }
+import ./runs
+
+const list_end: Text = "{Code.end_list}"
+
+// This stands for a clause's end, since it prints nothing and treats the space before it alike.
+const empty_list: Text = "{Code.list}{Code.end_list}"
+
+pub type Clauses {
+  open: List<Clause> = [],  // The outermost is first, and so is the text that it holds.
+  pub readonly held: Size = 0,
+
+  // How many of the first clauses pass text straight on. They're skipped, or each word would take
+  // as long as clauses are deep.
+  passing: Size = 0,
+
+  // What's ready for the writer.
+  pub readonly kept: Text = "",
+}
+
+pub fn Clauses.new() -> Clauses { Clauses {} }
+
+pub fn Clauses.depth(self) -> Size { @open.size }
+
+pub fn Clauses.clear_kept(edit self) { @kept.clear() }
+
+// Reads the run or the request at a position, and returns where it ends. `is_in_list` says whether
+// the writer has a list open.
+pub fn Clauses.read_next(edit self, block: Str, at: Size, is_in_list: Bool) -> Size {
+  var end = at + 1
+  match codes.meanings[block[at]] {
+    :text => {
+      end = runs.end(block, at)
+      @note_text(@depth())
+      @add(block[at..end])
+    }
+    :code(:clause) => @open.push(@open.last()?.inner() else Clause.new(is_in_list))
+    :code(:end_clause) => @end_clause()
+    :code(:if_none) => @switch_to(:zero)
+    :code(:if_one) => @switch_to(:one)
+    :code(:if_many) => @switch_to(:many)
+    :code(:if_any) => @switch_to(:one_or_many)
+    :code(:list | :choice) => {
+      @add(block[at..end])
+      @change(@depth() - 1, clause => clause.begin_list())
+    }
+    :code(:item) => {
+      @end_clauses_in_item()
+      @add(block[at..end])
+      if @depth() > 0 { @change(@depth() - 1, clause => clause.next_item()) }
+    }
+    :code(:end_list) => {
+      @end_clauses_in_item()
+      if @has_own_list() { @end_list() } else { @add(list_end) }
+    }
+    else => @add(block[at..end])
+  }
+
+  @release()
+  end
+}
+
+pub fn Clauses.finish(edit self) {
+  while @depth() > 0 { @end_clause() }
+}
+
+fn Clauses.change(edit self, level: Size, action: fn(edit Clause)) {
+  others = @held - @open[level].held()
+  action(edit @open[level])
+  @held = Size.of(others + @open[level].held()) else out_of_room()
+  @passing = min(@passing, level)
+}
+
+fn Clauses.add(edit self, text: Str) {
+  if @depth() == 0 { @kept.add(text) } else { @change(@depth() - 1, clause => clause.add(text)) }
+}
+
+// Text that's sure to be kept at this depth may give a clause an item, and so make that clause sure
+// to have text for the one around it.
+fn Clauses.note_text(edit self, depth: Size) {
+  for level in reverse 0..depth {
+    had_text = @open[level].has_text()
+    @change(level, clause => clause.note_text())
+    if had_text or not @open[level].has_text() { return }
+  }
+}
+
+fn Clauses.has_own_list(self) -> Bool { @open.last() is some(clause) and clause.open_lists > 0 }
+
+fn Clauses.end_list(edit self) {
+  level = @depth() - 1
+  @add(list_end)
+  @change(level, clause => clause.end_list())
+  if @open[level].has_text() { @note_text(level) }
+}
+
+fn Clauses.end_stretch(edit self) {
+  while @has_own_list() { @end_list() }
+}
+
+fn Clauses.switch_to(edit self, stretch: Counts) {
+  @end_stretch()
+  @change(@depth() - 1, clause => clause.switch_to(stretch))
+}
+
+fn Clauses.give_up(edit self, level: Size) {
+  @change(level, clause => clause.give_up())
+  if @open[level].has_text() { @note_text(level) }
+}
+
+fn Clauses.end_clause(edit self) {
+  level = @depth() - 1
+  @end_stretch()
+  @give_up(level)  // If its count still isn't known, it had no list.
+  var rest = ""
+  @change(level, clause => clause.release(edit rest))
+  @open.pop()
+  @add(rest)
+  @add(empty_list)
+}
+
+fn Clauses.end_clauses_in_item(edit self) {
+  while @open.last() is some(clause) and clause.is_in_outer_item() { @end_clause() }
+}
+
+fn Clauses.release(edit self) {
+  while @passing < @depth() {
+    edit clause = @open[@passing]
+    others = @held - clause.held()
+    clause.release(edit @kept)
+    @held = others + clause.held()
+    if not clause.is_passing() { return }
+    @passing += 1
+  }
+}
