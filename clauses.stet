@@ -66,6 +66,17 @@ pub fn Clauses.read_next(edit self, block: Str, at: Size, is_in_list: Bool) -> S
   end
 }
 
+// Counts the clause that's keeping the oldest text waiting as many.
+pub fn Clauses.guess(edit self) {
+  level = @passing
+  @give_up(level)
+  if @open[level].is_skipping() {
+    for inner in level + 1..@depth() { @change(inner, clause => clause.leave_out()) }
+  }
+
+  @release()
+}
+
 pub fn Clauses.finish(edit self) {
   while @depth() > 0 { @end_clause() }
 }

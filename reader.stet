@@ -20,6 +20,7 @@ pub fn Reader.read_block(edit self, block: Str, edit out: Prose) {
     } else {
       at = @clauses.read_next(block, at, @writer.is_in_list())
       @write_kept()
+      if @held() > @writer.hold_limit { @make_room(edit out) }
     }
   }
 
@@ -35,4 +36,16 @@ pub fn Reader.finish(edit self, edit out: Prose) {
 fn Reader.write_kept(edit self) {
   @writer.read_block(@clauses.kept)
   @clauses.clear_kept()
+}
+
+// Clauses have the room that the writer leaves. This runs after each run or request, or the prose
+// would depend on where the fragments happened to end.
+fn Reader.make_room(edit self, edit out: Prose) {
+  @writer.release(edit out)
+  while @held() > @writer.hold_limit {
+    @clauses.guess()
+    @writer.count_guesses(1)
+    @write_kept()
+    @writer.release(edit out)
+  }
 }

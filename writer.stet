@@ -320,7 +320,7 @@ fn Writer.enforce_limit(edit self) {
   @count_guesses(@lists.give_up_before(@draft.end() - @hold_limit))
 }
 
-fn Writer.count_guesses(edit self, count: Size) {
+pub fn Writer.count_guesses(edit self, count: Size) {
   @guesses = Size.of(@guesses + count) else out_of_room()
 }
 

@@ -4,9 +4,10 @@
 import smoother { Code }
 import ./model { Token, is_visible }
 
-// Returns the passage as it would be typed without clauses.
-pub fn kept(tokens: [Token]) -> List<Token> {
-  var reading = Reading { tokens }
+// Returns the passage as it would be typed without clauses. Those that begin at the positions in
+// `guessed` count as many.
+pub fn kept(tokens: [Token], guessed: [Int] = []) -> List<Token> {
+  var reading = Reading { tokens, guessed }
   var plain = List<Token>(), lists = 0
   while reading.next() is some(token) {
     if token is :code(:clause) { plain += reading.clause(lists > 0) } else { plain.push(token) }
@@ -16,7 +17,18 @@ pub fn kept(tokens: [Token]) -> List<Token> {
   plain
 }
 
-type Reading { tokens: [Token], at: Int = 0 }
+// Returns what's kept for each choice of clauses to guess, up to a number of them.
+pub fn kept_with_guesses(tokens: [Token], most: Int) -> List<(Int, List<Token>)> {
+  var choices: List<List<Int>> = [[]]
+  for at, token in tokens {
+    if token is not :code(:clause) { continue }
+    choices += choices.filter(guessed => guessed.size < most).map(guessed => guessed + [at])
+  }
+
+  choices.map(guessed => (guessed.size, kept(tokens, guessed)))
+}
+
+type Reading { tokens: [Token], guessed: [Int], at: Int = 0 }
 
 // A token in a clause. It's the clause's own unless an inner clause kept it.
 data Part { token: Token, switch: Code, is_own: Bool = true }
@@ -28,6 +40,7 @@ fn Reading.next(edit self) -> Token? {
 }
 
 fn Reading.clause(edit self, is_in_list: Bool) -> List<Token> {
+  is_guessed = @guessed.has(@at - 1)
   var parts = List<Part>(), switch = Code.if_any, lists = 0
   while @tokens.get(@at) is some(token) {
     if token is :code(:item | :end_list) and lists == 0 and is_in_list { break }
@@ -49,7 +62,7 @@ fn Reading.clause(edit self, is_in_list: Bool) -> List<Token> {
   }
 
   for _ in 0..lists { parts.push(Part { token: :code(:end_list), switch }) }
-  count = items_with_text(parts) else 2
+  count = if is_guessed { 2 } else { items_with_text(parts) else 2 }
   parts.filter(part => fits(part.switch, count)).map(part => part.token)
     + [Token.code(:list), Token.code(:end_list)]
 }

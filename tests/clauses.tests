@@ -1,4 +1,4 @@
-import smoother { Smoother }
+import smoother { Options, Smoother }
 import ./helpers { finish, say, smooth }
 
 fn room(items: Str) -> Text {
@@ -104,4 +104,56 @@ test "outside a clause, switches and a clause's end are ignored" {
   stray = each("[none]", "[one]", "[many]", "[any]", "[/clause]")
   expect smooth("{stray}[a]h{stray}our {stray}.\n{stray}\nx") == "an hour .\n\nx"
   expect smooth("[list]x{stray}[item]y{stray}[item]z[end]") == "x, y, and z"
+}
+
+// Returns the prose and the number of guesses.
+fn with_limit(hold_limit: Size, typed: Str) -> (Text, Int) {
+  var filter = Smoother.new(Options { hold_limit })
+  prose = say(edit filter, typed) + finish(edit filter)
+  expect prose == smooth(typed, Options { hold_limit })
+  (prose, filter.guesses)
+}
+
+test "a clause that can't wait counts as many throughout, which is one guess" {
+  expect with_limit(4, room("tea")) == ("There are tea here.", 1)
+  expect with_limit(4, room("")) == ("There are here.", 1)
+}
+
+test "waiting text and its codes are held up to the limit exactly" {
+  typed = "[clause][one]is [many]are [any][list]"
+  var filter = Smoother.new()
+  expect say(edit filter, typed) == "" and filter.held() == 8
+  expect with_limit(11, "{typed}tea") == ("is tea", 0)
+  expect with_limit(10, "{typed}tea") == ("are tea", 1)
+}
+
+test "text that's known to be left out isn't held" {
+  long = "x".repeat(10_000)
+  expect with_limit(4096, "[clause][list]tea[end][none]{long}[/clause].") == ("tea.", 0)
+  expect with_limit(4096, "[clause][list]tea[end][none][clause]{long}") == ("tea", 0)
+
+  var filter = Smoother.new()
+  expect say(edit filter, "[clause][one]1[none]nothing[any][list]t") == "" and filter.held() == 3
+}
+
+test "a clause that keeps nothing waiting is never guessed" {
+  long = "x".repeat(10_000)
+  expect with_limit(4096, "[clause][list]{long}[end] [one]is[many]are") == ("{long} is", 0)
+  expect with_limit(4096, "[clause][list]y[clause]{long}[end] [one]is[many]are")
+    == ("y{long} is", 1)
+}
+
+test "a clause shares the limit with a held comma or article" {
+  listed = "[list]x[item]y[clause]long[list][end][end]"
+  expect with_limit(8, listed) == ("x and y", 0)
+  expect with_limit(7, listed) == ("x and ylong", 1)
+  expect with_limit(7, "[a]h[clause]our[list][end][none]ut") == ("a hut", 0)
+  expect with_limit(6, "[a]h[clause]our[list][end][none]ut") == ("an hour", 1)
+}
+
+test "the outermost clause is guessed first, and an inner one only if it still can't wait" {
+  typed = room("[clause]crumbs of [list][end][item]tea")
+  expect with_limit(15, typed) == ("There are tea here.", 1)
+  expect with_limit(4, typed) == ("There are crumbs of, tea here.", 3)
+  expect with_limit(8, "[clause][one]x[clause]far too long[/clause][many]y") == ("y", 1)
 }

@@ -49,6 +49,14 @@ fn with_options(hold_limit: Size, serial_comma: Bool) -> Smoother {
   })
 }
 
+// Returns a passage's prose and the number of guesses.
+fn in_one_push(tokens: [Token], hold_limit: Size) -> (Prose, Int) {
+  var filter = with_options(hold_limit, true), out = Prose {}
+  filter.push(spelled(tokens), edit out)
+  filter.finish(edit out)
+  (out, filter.guesses)
+}
+
 fn styles_at(prose: Prose, at: Int) -> Set<Style> {
   Set.of(Style.all.filter(style => {
     prose.marks.last_where(mark => mark.at <= at and mark.style == style)?.edge == :begin
@@ -135,6 +143,24 @@ test "what hasn't come out fits the holding buffer, however the text is cut" (
   expect out == expected and cut.guesses == whole.guesses
 }
 
+test "however it's cut, a clause fits the limit, and is either right or one guess" (seed: u64) {
+  var rng = random.new(seed)
+  for _ in 0..10 {
+    tokens = jumble_with_clauses(edit rng)
+    limit = rng.below(24)
+    var cut = with_options(limit, true), out = Prose {}
+    for fragment in tokens.chunks(1 + rng.below(4)) {
+      cut.push(spelled(fragment), edit out)
+      expect cut.held() <= limit
+    }
+
+    cut.finish(edit out)
+    expect (out, cut.guesses) == in_one_push(tokens, limit)
+    expect clause_model.kept_with_guesses(tokens, cut.guesses)
+      .any(((guesses, plain)) => { (out, cut.guesses - guesses) == in_one_push(plain, limit) })
+  }
+}
+
 // The model only knows a few characters, so this draws from all of Unicode.
 test "any characters come out in order, however they're cut" (seed: u64, chars: List<Char>) {
   var rng = random.new(seed), tokens = jumble(edit rng)
@@ -145,5 +171,6 @@ test "any characters come out in order, however they're cut" (seed: u64, chars: 
 
   var filter = with_options(rng.below(16), true)
   prose = passage(edit filter, spelled(tokens))
-  expect authors_chars(prose.text) == authors_chars(spelled(clause_model.kept(tokens)))
+  expect clause_model.kept_with_guesses(tokens, filter.guesses)
+    .any(((_, plain)) => { authors_chars(prose.text) == authors_chars(spelled(plain)) })
 }
