@@ -161,6 +161,19 @@ test "however it's cut, a clause fits the limit, and is either right or one gues
   }
 }
 
+test "text waits just while it's in doubt, or something before it is" (seed: u64) {
+  var rng = random.new(seed), filter = with_options(4096, true), out = Prose {}
+  tokens = jumble_with_clauses(edit rng)
+  for at, token in tokens {
+    filter.push(spelled([token]), edit out)
+    (sure, waiting) = clause_model.sure_and_waiting(tokens[..at + 1]) else continue
+    var plain = with_options(4096, true), expected = Prose {}
+    plain.push(spelled(sure), edit expected)
+    expect out == expected
+    expect filter.held() == plain.held() + spelled(waiting).size
+  }
+}
+
 // The model only knows a few characters, so this draws from all of Unicode.
 test "any characters come out in order, however they're cut" (seed: u64, chars: List<Char>) {
   var rng = random.new(seed), tokens = jumble(edit rng)
@@ -169,8 +182,11 @@ test "any characters come out in order, however they're cut" (seed: u64, chars: 
     tokens.insert(rng.below(tokens.size + 1), token else :char(char))
   }
 
-  var filter = with_options(rng.below(16), true)
-  prose = passage(edit filter, spelled(tokens))
-  expect clause_model.kept_with_guesses(tokens, filter.guesses)
-    .any(((_, plain)) => { authors_chars(prose.text) == authors_chars(spelled(plain)) })
+  var tight = with_options(rng.below(16), true), roomy = with_options(1 << 56, true)
+  text = spelled(tokens)
+  plain = text.replace("{Code.clause}", "")
+  expect authors_chars(passage(edit tight, plain).text) == authors_chars(text)
+  kept = spelled(clause_model.kept(tokens))
+  expect authors_chars(passage(edit roomy, text).text) == authors_chars(kept)
+  _ = passage(edit tight, text)
 }
