@@ -141,11 +141,15 @@ fn Writer.first_held(self) -> Size {
   @lists.oldest_comma() else @held_article?.position else @draft.end()
 }
 
-pub fn Writer.read_block(edit self, block: Str) {
+// Reads a block to its end, or up to the first request that's `stop`. Returns how much it has read.
+pub fn Writer.read_block(edit self, block: Str, stop: u8? = none) -> Size {
   proved require @is_sound() and @has_heard()
   claim @is_sound() and @has_heard()
-  claim @input() == old @input() + block.bytes
+  claim block.is_boundary(result) and (result == block.size or block[result] == stop)
+  claim @input() == old @input() + block.bytes[..result]
 
+  // So a run has no codes in it, and a request is a whole character.
+  proof codes.only_low_bytes_are_requests()
   var at = 0
   while at < block.size {
     // Between runs and requests, the writer is in a state that could end a push.
@@ -154,27 +158,20 @@ pub fn Writer.read_block(edit self, block: Str) {
     // No byte is skipped or read twice.
     invariant @input() == old @input() + block.bytes[..at]
 
-    at = @read_next(block, at)
-  }
-}
+    var end = at + 1
+    if codes.meanings[block[at]] is :text {
+      end = runs.end(block, at)
+      @write_run(block[at..end])
+    } else if block[at] == stop {
+      break
+    } else {
+      @read_request(block[at])
+    }
 
-// Reads the run or the request at a position, and returns where it ends.
-pub fn Writer.read_next(edit self, block: Str, at: Size) -> Size {
-  proved require @is_sound() and @has_heard() and at < block.size and block.is_boundary(at)
-  claim @is_sound() and @has_heard() and at < result <= block.size and block.is_boundary(result)
-  claim @input() == old @input() + block.bytes[at..result]
-
-  // So a run has no codes in it, and a request is a whole character.
-  proof codes.only_low_bytes_are_requests()
-  var end = at + 1
-  if codes.meanings[block[at]] is :text {
-    end = runs.end(block, at)
-    @write_run(block[at..end])
-  } else {
-    @read_request(block[at])
+    at = end
   }
 
-  end
+  at
 }
 
 fn Writer.read_request(edit self, byte: u8) {
