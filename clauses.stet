@@ -133,7 +133,11 @@ fn Clauses.end_clause(edit self) {
   @change(level, clause => clause.release(edit rest))
   @open.pop()
   @add(rest)
-  @add(empty_list)
+
+  // One code can end any number of clauses. Their ends mustn't pile up, or each would copy them
+  // all.
+  if not rest.ends_with(empty_list) { @add(empty_list) }
+  @release()
 }
 
 fn Clauses.end_clauses_in_item(edit self) {

@@ -16,6 +16,11 @@ const inventory = """
   [i]odd[/i] key[item][a]hourglass[end] here.[para][cap][a]troll blocks the way north.[line]
   """
 
+const clause = """
+  [para][clause]There [one]is[many]are[any] [list][item][a]apple[item][a]box [clause](in which
+  [one]is[many]are[any] [list][a]key[end])[/clause][end] here.[none]The room is bare.[/clause]
+  """
+
 fn measure(name: Str, typed: Str, fragment_size: Size = 65_536) {
   sample = expand_tags(typed.replace("\n", " "))
   input = sample.repeat(input_size / sample.size)
@@ -52,4 +57,7 @@ fn main() {
   measure("those, a byte at a time", "[list]x[item][i]y[/i]", 1)
   measure("deep lists that do end", "[list]x[item][i]y[/i]".repeat(400) + "[end]".repeat(400))
   measure("endless words", "[a]" + "e".repeat(100_000))
+  measure("clauses", clause)
+  measure("clauses that never end", "[clause][list]several words")
+  measure("deep clauses that do end", "[clause]x".repeat(1000) + "[/clause]".repeat(1000))
 }

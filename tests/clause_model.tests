@@ -135,7 +135,11 @@ fn Reading.clause(edit self, is_in_list: Bool) -> List<Part> {
 
   count = if future is some(:guess) { 2 } else { items_with_text(parts) else 2 }
   empty_list = [@part(:code(:list), switch), @part(:code(:end_list), switch)]
-  parts.filter(part => fits(part.switch, count)) + empty_list
+  fitting = parts.filter(part => fits(part.switch, count))
+
+  // A second empty list would change nothing but how much is held.
+  ending = fitting.last_items(2).map(part => part.token)
+  if ending == empty_list.map(part => part.token) { fitting } else { fitting + empty_list }
 }
 
 // Returns as much as there is of the list that gives the count.

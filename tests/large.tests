@@ -35,3 +35,18 @@ test "lists and styles nest to any depth" {
   expect out == Prose {}
   expect say(edit filter, "x[item]y") + finish(edit filter) == "<bold>x and y</bold>"
 }
+
+test "clauses nest to any depth, and one code ends them all" {
+  depth = 100_000
+  (level, expected) = each(("[clause]", ""), ("[clause][list]x", "x"), ("[clause][none]", ""))
+  var filter = Smoother.new()
+  prose = say(edit filter, "[list]" + level.repeat(depth) + each("", "[end]")) + finish(edit filter)
+  expect prose == expected.repeat(depth) and filter.guesses == 0
+}
+
+test "a clause waits for exactly the limit, even across blocks" {
+  options = Options { hold_limit: each(4096, 40_000) }
+  lead = "é".repeat(options.hold_limit / 2 - 1)
+  expect smooth("[clause]{lead}x[list][end]", options) == ""
+  expect smooth("[clause]{lead}xx[list][end]", options) == "{lead}xx"
+}
