@@ -27,6 +27,8 @@ pub fn Clause.inner(self) -> Clause {
 
 pub fn Clause.held(self) -> Size { @wording.held }
 
+pub spec fn Clause.is_settled(self) -> Bool { @wording.possible is :zero | :one | :many }
+
 // Whether text that came now would be known to be left out.
 pub fn Clause.is_skipping(self) -> Bool { @is_left_out or not @stretch.overlaps(@wording.possible) }
 

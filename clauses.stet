@@ -18,11 +18,13 @@ pub type Clauses {
 
   // How many of the first clauses pass text straight on. They're skipped, or each word would take
   // as long as clauses are deep.
-  passing: Size = 0,
+  pub readonly passing: Size = 0,
 
   // What's ready for the writer.
   pub readonly kept: Text = "",
 }
+  claim @held == @open.sum(clause => clause.held())
+  claim @passing <= @open.size and every level in 0..@passing { @open[level].is_passing() }
 
 pub fn Clauses.new() -> Clauses { Clauses {} }
 
@@ -33,6 +35,11 @@ pub fn Clauses.clear_kept(edit self) { @kept.clear() }
 // Reads the run or the request at a position, and returns where it ends. `is_in_list` says whether
 // the writer has a list open.
 pub fn Clauses.read_next(edit self, block: Str, at: Size, is_in_list: Bool) -> Size {
+  proved require at < block.size and block.is_boundary(at)
+  proved require @depth() > 0 or block[at] == Code.clause.byte
+  claim at < result <= block.size and block.is_boundary(result)
+
+  proof codes.only_low_bytes_are_requests()
   var end = at + 1
   match codes.meanings[block[at]] {
     :text => {
@@ -57,7 +64,7 @@ pub fn Clauses.read_next(edit self, block: Str, at: Size, is_in_list: Bool) -> S
     }
     :code(:end_list) => {
       @end_clauses_in_item()
-      if @has_own_list() { @end_list() } else { @add(list_end) }
+      if @open_lists() > 0 { @end_list() } else { @add(list_end) }
     }
     else => @add(block[at..end])
   }
@@ -68,43 +75,70 @@ pub fn Clauses.read_next(edit self, block: Str, at: Size, is_in_list: Bool) -> S
 
 // Counts the clause that's keeping the oldest text waiting as many.
 pub fn Clauses.guess(edit self) {
+  proved require @held > 0
+  claim @depth() == old @depth() and (@held == 0 or @passing > old @passing)
+
   level = @passing
   @give_up(level)
   if @open[level].is_skipping() {
-    for inner in level + 1..@depth() { @change(inner, clause => clause.leave_out()) }
+    for inner in level + 1..@depth() {
+      invariant @depth() == old @depth() and @passing == level and @open[level].is_settled()
+      invariant every done in level + 1..inner { @open[done].held() == 0 }
+
+      @change(inner, clause => clause.leave_out())
+    }
   }
 
   @release()
 }
 
 pub fn Clauses.finish(edit self) {
+  claim @depth() == 0 and @held == 0
+  claim if old @depth() == 0 { @kept == old @kept }
+
   while @depth() > 0 { @end_clause() }
 }
 
-fn Clauses.change(edit self, level: Size, action: fn(edit Clause)) {
+inline fn Clauses.change(edit self, level: Size, action: fn(edit Clause)) {
+  require level < @depth()
+
   others = @held - @open[level].held()
   action(edit @open[level])
   @held = Size.of(others + @open[level].held()) else out_of_room()
-  @passing = min(@passing, level)
+  if not @open[level].is_passing() { @passing = min(@passing, level) }
 }
 
 fn Clauses.add(edit self, text: Str) {
+  claim @depth() == old @depth()
+  claim @open_lists() == old @open_lists()
+
   if @depth() == 0 { @kept.add(text) } else { @change(@depth() - 1, clause => clause.add(text)) }
 }
 
 // Text that's sure to be kept at this depth may give a clause an item, and so make that clause sure
 // to have text for the one around it.
 fn Clauses.note_text(edit self, depth: Size) {
+  require depth <= @depth()
+  claim @depth() == old @depth() and @passing == old @passing
+  claim every level in depth..@depth() { identical(@open[level], (old @open)[level]) }
+
   for level in reverse 0..depth {
+    invariant @depth() == old @depth() and @passing == old @passing
+    invariant every inner in depth..@depth() { identical(@open[inner], (old @open)[inner]) }
+
     had_text = @open[level].has_text()
     @change(level, clause => clause.note_text())
     if had_text or not @open[level].has_text() { return }
   }
 }
 
-fn Clauses.has_own_list(self) -> Bool { @open.last() is some(clause) and clause.open_lists > 0 }
+// How many lists are open in the innermost clause.
+fn Clauses.open_lists(self) -> Size { @open.last()?.open_lists else 0 }
 
 fn Clauses.end_list(edit self) {
+  require @open_lists() > 0
+  claim @depth() == old @depth() and @open_lists() == old @open_lists() - 1
+
   level = @depth() - 1
   @add(list_end)
   @change(level, clause => clause.end_list())
@@ -112,26 +146,41 @@ fn Clauses.end_list(edit self) {
 }
 
 fn Clauses.end_stretch(edit self) {
-  while @has_own_list() { @end_list() }
+  claim @depth() == old @depth() and @open_lists() == 0
+
+  while @open_lists() > 0 {
+    decreases @open_lists()
+
+    @end_list()
+  }
 }
 
 fn Clauses.switch_to(edit self, stretch: Counts) {
+  require @depth() > 0
+
   @end_stretch()
   @change(@depth() - 1, clause => clause.switch_to(stretch))
 }
 
 fn Clauses.give_up(edit self, level: Size) {
+  require level < @depth()
+  claim @depth() == old @depth() and @passing == old @passing and @open[level].is_settled()
+
   @change(level, clause => clause.give_up())
   if @open[level].has_text() { @note_text(level) }
 }
 
 fn Clauses.end_clause(edit self) {
+  require @depth() > 0
+  claim @depth() == old @depth() - 1
+
   level = @depth() - 1
   @end_stretch()
   @give_up(level)  // If its count still isn't known, it had no list.
   var rest = ""
   @change(level, clause => clause.release(edit rest))
   @open.pop()
+  @passing = min(@passing, level)
   @add(rest)
 
   // One code can end any number of clauses. Their ends mustn't pile up, or each would copy them
@@ -145,6 +194,12 @@ fn Clauses.end_clauses_in_item(edit self) {
 }
 
 fn Clauses.release(edit self) {
+  claim @depth() == old @depth() and @passing >= old @passing
+  claim every level, clause in @open { clause.held() <= (old @open)[level].held() }
+  claim if (old @open).get(old @passing) is some(first) and first.is_settled() {
+    @open[old @passing].held() == 0 and (first.is_skipping() or @passing > old @passing)
+  }
+
   while @passing < @depth() {
     edit clause = @open[@passing]
     others = @held - clause.held()

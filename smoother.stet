@@ -54,20 +54,22 @@ pub type Smoother {
   reader: Reader,
 }
   claim @hold_limit == @reader.writer.hold_limit and @guesses == @reader.writer.guesses
-  claim @reader.writer.is_sound() and @reader.writer.has_heard()
-  // The ledger's scraps are the whole input, apart from requests that no text has followed yet. Its
-  // pieces are the whole output, and then what's held. So its rules are about the real prose.
-  claim @input() == @reader.writer.ledger.input() + @reader.writer.requests
+  claim @reader.is_sound()
+  // The ledger's scraps are all that's kept, apart from requests that no text has followed yet. Its
+  // pieces are the whole output, and then what the writer holds. So its rules are about the real
+  // prose.
+  claim @kept() == @reader.writer.ledger.input() + @reader.writer.requests
     and are_requests(@reader.writer.requests)
   claim @output().is_prefix_of(@reader.writer.ledger.output())
-  claim @output().size + @held() == @reader.writer.ledger.output().size
+  claim @output().size + @reader.writer.held() == @reader.writer.ledger.output().size
+  claim @is_in_clause() or @held() == @reader.writer.held()
   claim every method {
     identical(@exceptions(), old @exceptions()) and @hold_limit == old @hold_limit
   }
 
 pub fn Smoother.new(take options: Options = Options {}) -> Smoother {
-  claim result.input() == "" and result.output() == "" and result.hold_limit == options.hold_limit
-  claim identical(result.exceptions(), options.exceptions)
+  claim result.kept() == "" and result.output() == "" and result.hold_limit == options.hold_limit
+  claim identical(result.exceptions(), options.exceptions) and not result.is_in_clause()
 
   Smoother {
     hold_limit: options.hold_limit,
@@ -77,12 +79,18 @@ pub fn Smoother.new(take options: Options = Options {}) -> Smoother {
 
 // Takes the next fragment, and adds the prose that's now settled to `out`.
 pub fn Smoother.push(edit self, fragment: Str, edit out: Prose) {
-  // Text is only held from a comma or an article that later text could change.
+  // Apart from what waits in a clause, text is only held from a comma or an article that later text
+  // could change.
   claim @held() <= @hold_limit and @hold_limit == old @hold_limit
-  claim @held() == 0 or @reader.writer.is_unsettled_at(@output().size)
+  claim @reader.writer.held() == 0 or @reader.writer.is_unsettled_at(@output().size)
 
-  // All of the fragment goes into the ledger, and `out` gets just what comes out of it.
-  claim @input() == old @input() + fragment.bytes
+  // Without a clause, all of the fragment goes into the ledger.
+  claim if not (old self).is_in_clause() and not fragment.has(Code.clause.byte) {
+    @kept() == old @kept() + fragment.bytes and not @is_in_clause()
+  }
+
+  // Nothing that's kept is taken back, and `out` gets just what comes out of the ledger.
+  claim (old @kept()).is_prefix_of(@kept())
   claim grow_alike(old @output(), @output(), old out.text, out.text)
 
   claim if (old out).has_sound_marks() { out.has_sound_marks() }
@@ -92,7 +100,12 @@ pub fn Smoother.push(edit self, fragment: Str, edit out: Prose) {
   var done = 0
   for end in block_size..fragment.size by block_size {
     invariant done <= end - block_size and fragment.is_boundary(done)
-    invariant @reader.writer.input() == old @input() + fragment.bytes[..done]
+    invariant @reader.is_sound() and @reader.goes_on_from(old @reader)
+    invariant if not (old self).is_in_clause() and not fragment.has(Code.clause.byte) {
+      @reader.writer.input() == old @kept() + fragment.bytes[..done]
+        and @reader.clauses.depth() == 0
+    }
+
     invariant grow_alike(old @output(), @reader.writer.output(), old out.text, out.text)
 
     block = fragment.first_bytes(end)[done..]
@@ -107,8 +120,9 @@ pub fn Smoother.push(edit self, fragment: Str, edit out: Prose) {
 // Ends the passage, and adds the rest of it to `out`, with the break that was requested last. Call
 // it only where the player types a line, or the story ends. The next fragment starts a new passage.
 pub fn Smoother.finish(edit self, edit out: Prose) {
-  claim @held() == 0
-  claim @input() == old @input() + [passage_end] and @reader.writer.requests == ""
+  claim @held() == 0 and not @is_in_clause() and @reader.writer.requests == ""
+  claim if not (old self).is_in_clause() { @kept() == old @kept() + [passage_end] }
+  claim (old @kept()).is_prefix_of(@kept())
   claim grow_alike(old @output(), @output(), old out.text, out.text)
 
   claim if (old out).has_sound_marks() { out.has_sound_marks() }
@@ -119,8 +133,11 @@ pub fn Smoother.finish(edit self, edit out: Prose) {
   @guesses = @reader.writer.guesses
 }
 
-// All the fragments that have been pushed, with a `passage_end` for each `finish`.
-spec fn Smoother.input(self) -> [u8] { @reader.writer.input() }
+// All the fragments that have been pushed, with a `passage_end` for each `finish`. In place of each
+// clause is as much as it's known to keep.
+spec fn Smoother.kept(self) -> [u8] { @reader.writer.input() }
+
+spec fn Smoother.is_in_clause(self) -> Bool { @reader.clauses.depth() > 0 }
 
 // All the text that has been added to an `out`.
 spec fn Smoother.output(self) -> [u8] { @reader.writer.output() }
@@ -128,5 +145,5 @@ spec fn Smoother.output(self) -> [u8] { @reader.writer.output() }
 // The exceptions that the ledger judges articles by.
 spec fn Smoother.exceptions(self) -> Exceptions? { @reader.writer.ledger.setup.english?.authors }
 
-// Returns how many bytes of prose are being held back.
+// Returns how many bytes are being held back: prose, and the text and codes that wait in clauses.
 pub fn Smoother.held(self) -> Size { @reader.held() }
