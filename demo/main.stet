@@ -25,13 +25,14 @@ fn markdown(mark: Mark) -> Text {
 
 fn describe_room(edit story: Smoother, title: Str, things: [Thing]) {
   say(edit story, "{Code.paragraph}{Code.bold}{title}{Code.end_bold}{Code.line}")
-  say(edit story, "You can see {Code.list}")
+  say(edit story, "{Code.clause}There {Code.if_one}is{Code.if_many}are{Code.if_any} {Code.list}")
   for thing in things {
     say(edit story, "{Code.item}{Code.article}")
     if not thing.is_hidden { say(edit story, thing.name) }
   }
 
-  say(edit story, "{Code.end_list}.{Code.paragraph}")
+  say(edit story, "{Code.end_list} here.{Code.if_none}The room is bare.{Code.end_clause}")
+  say(edit story, "{Code.paragraph}")
 }
 
 fn main() {
@@ -50,6 +51,10 @@ fn main() {
   // Authors can type tags in place of the bytes.
   say(edit story, expand_tags("\n\n[cap][a][i]enormous[/i] owl watches you. [line]"))
   say(edit story, expand_tags("[para]You can go [choice][item]north [item][item]down [end].\n"))
+
+  // The same rule words a room with one thing or none, and never counts them.
+  describe_room(edit story, "The Cellar", [Thing { name: "urn" }])
+  describe_room(edit story, "The Crypt", [Thing { name: "ghost", is_hidden: true }])
 
   var rest = Prose {}
   story.finish(edit rest)

@@ -6,11 +6,18 @@ test "the scene reads as finished prose" {
   expect code == 0
   expect stdout.out.utf8_lossy() == """
     **The Apothecary**
-    You can see an hourglass, a Oaxacan rug, and an herbal tonic.
+    There are an hourglass, a Oaxacan rug, and an herbal tonic here.
 
     An *enormous* owl watches you.
 
     You can go north or down.
+
+    **The Cellar**
+    There is an urn here.
+
+    **The Crypt**
+    The room is bare.
+
 
     """
 }
