@@ -76,5 +76,5 @@ pub fn Wording.release(edit self, edit out: Text) {
 
   out.add(@kept)
   @held -= @kept.size
-  @kept.clear()
+  @kept = ""  // `clear` would leave each open clause with a buffer the size of its longest run.
 }
