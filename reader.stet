@@ -26,7 +26,7 @@ pub fn Reader.new(take writer: Writer) -> Reader { Reader { writer } }
 pub fn Reader.held(self) -> Size { Size.of(@writer.held() + @clauses.held) else out_of_room() }
 
 // Reads some text, and adds the prose that's now settled to `out`.
-pub fn Reader.read_block(edit self, block: Str, edit out: Prose) {
+pub inline fn Reader.read_block(edit self, block: Str, edit out: Prose) {
   proved require @is_sound()
   claim @is_sound() and @goes_on_from(old self)
   claim @held() <= @writer.hold_limit
@@ -38,8 +38,12 @@ pub fn Reader.read_block(edit self, block: Str, edit out: Prose) {
   }
 
   at = @read_up_to_clause(block)
-  if at < block.size { @read_from_clause(block[at..], edit out) }
-  @release(edit out)
+  if at == block.size and @clauses.depth() == 0 {
+    @writer.release(edit out)
+  } else {
+    @read_from_clause(block[at..], edit out)
+    @release(edit out)
+  }
 }
 
 pub fn Reader.finish(edit self, edit out: Prose) {
@@ -58,7 +62,7 @@ pub fn Reader.finish(edit self, edit out: Prose) {
 fn Reader.read_up_to_clause(edit self, text: Str) -> Size {
   proved require @is_sound()
 
-  if @clauses.depth() > 0 { 0 } else { @writer.read_block(text, stop: Code.clause.byte) }
+  if @clauses.depth() > 0 { 0 } else { @writer.read_block(text, stops_at_clause: true) }
 }
 
 fn Reader.read_from_clause(edit self, text: Str, edit out: Prose) {
@@ -91,7 +95,7 @@ fn Reader.write_kept(edit self) {
   claim @is_sound() and @goes_on_from(old self)
   claim @writer.input() == old @writer.input() + old @clauses.kept.bytes
 
-  _ = @writer.read_block(@clauses.kept)
+  _ = @writer.read_block(@clauses.kept, stops_at_clause: false)
   @clauses.clear_kept()
 }
 

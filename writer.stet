@@ -141,11 +141,12 @@ fn Writer.first_held(self) -> Size {
   @lists.oldest_comma() else @held_article?.position else @draft.end()
 }
 
-// Reads a block to its end, or up to the first request that's `stop`. Returns how much it has read.
-pub fn Writer.read_block(edit self, block: Str, stop: u8? = none) -> Size {
+// Returns how much of the block it has read.
+pub fn Writer.read_block(edit self, block: Str, stops_at_clause: Bool) -> Size {
   proved require @is_sound() and @has_heard()
   claim @is_sound() and @has_heard()
-  claim block.is_boundary(result) and (result == block.size or block[result] == stop)
+  claim block.is_boundary(result)
+  claim result == block.size or (stops_at_clause and block[result] == Code.clause.byte)
   claim @input() == old @input() + block.bytes[..result]
 
   // So a run has no codes in it, and a request is a whole character.
@@ -162,7 +163,7 @@ pub fn Writer.read_block(edit self, block: Str, stop: u8? = none) -> Size {
     if codes.meanings[block[at]] is :text {
       end = runs.end(block, at)
       @write_run(block[at..end])
-    } else if block[at] == stop {
+    } else if block[at] == Code.clause.byte and stops_at_clause {
       break
     } else {
       @read_request(block[at])
