@@ -1,5 +1,5 @@
 # smoother
-A Stet package that turns a story engine's scattered fragments into finished prose. Authors put control bytes in their text, and the smoother settles articles, capitals, list commas and breaks as later words arrive. It gives back plain text, with marks that show where styles begin and end.
+A Stet package that turns a story engine's scattered fragments into finished prose. Authors put control bytes in their text, and the smoother settles articles, capitals, list commas, breaks and wording that depends on a list's length as later words arrive. It gives back plain text, with marks that show where styles begin and end.
 
 ## Using it
 Add it to your project with `stet add PATH/TO/THIS/FOLDER circle/smoother`.
@@ -23,7 +23,7 @@ fn main() {
 ```
 
 - `push` adds whatever is settled to `out`. To stream, show `out` and call `out.clear()` after each push.
-- `finish` ends a passage, closing its lists and styles. End a passage only where the player types a line, or the story ends. At a "press any key" pause, just show what has come out, and breaks still collapse across it.
+- `finish` ends a passage, closing its clauses, lists and styles. End a passage only where the player types a line, or the story ends. At a "press any key" pause, just show what has come out, and breaks still collapse across it.
 - Invisible characters, byte order marks and terminal escapes count as text, so the engine should strip them.
 - `out.marks` has a `Mark { at, edge, style }` for each `:begin` and `:end`, where `at` counts bytes of `out.text`. Marks nest like brackets, and `out.render(mark => …)` writes them into the text. If you edit the marks yourself, keep `out.has_sound_marks()` true, or `render` panics.
 
@@ -43,28 +43,56 @@ In a string, `{Code.article}` gives the byte. Authors can also type the tags, wh
 | `fixed`, `end_fixed` | 16, 17 | `[f]`, `[/f]` | |
 | `list`, `choice` | 1C, 1D | `[list]`, `[choice]` | Begin a list that's joined by "and", or by "or". Lists can nest |
 | `item`, `end_list` | 1E, 1F | `[item]`, `[end]` | Begin the next item, or end the list |
+| `clause`, `end_clause` | 05, 06 | `[clause]`, `[/clause]` | Begin and end a clause |
+| `if_none` | 0E | `[none]` | Switch to the clause's wording for no items |
+| `if_one` | 0F | `[one]` | For exactly one |
+| `if_many` | 18 | `[many]` | For two or more |
+| `if_any` | 19 | `[any]` | For one or more |
 
 Spaces and newlines are break requests too. Neighboring requests collapse into the strongest: a space, then a line, then a paragraph. Two typed newlines ask for a paragraph. To indent, or to draw a map, use no-break spaces (U+00A0).
+
+## Clauses
+A clause's wording follows the length of its list, so the engine needn't count.
+
+```text
+[clause]There [one]is[many]are[any] [list]ITEMS[end] here.[none]The room is bare.[/clause]
+```
+
+| ITEMS | Prose |
+|-|-|
+| `[item][a][item]` | The room is bare. |
+| `[item][a]owl` | There is an owl here. |
+| `[item][a]owl[item][a]key` | There are an owl and a key here. |
+
+- Each switch begins a stretch, which runs to the clause's next switch or its end. A clause starts in `[any]`, and switches may repeat, in any order.
+- The count is how many items have text in the first `[list]` or `[choice]` that begins in an `[any]` stretch, outside any inner clause. With no such list, the clause counts as many.
+- A stretch that fits the count reads as if typed plainly. Any other is left out as if never typed, with its codes.
+- Clauses nest, and an item has text only if some is kept.
+- A switch, or the clause's end, ends any list begun in that stretch. An `[item]` or `[end]` of a list around the clause ends the clause first, and so does a passage's end. Outside a clause, switches and `[/clause]` are ignored.
+- A space just before a clause's end is dropped if closing punctuation or the passage's end is next, as at a list's end, even when nothing in the clause is kept.
 
 ## Options
 | Option | Default | |
 |-|-|-|
 | `exceptions` | none | `Exceptions.new(a: […], an: […])`. `"herb"` matches that word in any case, and `"herb*"` every word that begins so. They beat the built-in rules, which know words like hour, unicorn, x-ray, FBI and 18, but go by spelling and can be wrong. |
 | `serial_comma` | true | "x, y, and z", or else "x, y and z" |
-| `hold_limit` | 4096 | The most bytes of prose that are held back |
+| `hold_limit` | 4096 | The most bytes that are held back, for articles, lists and clauses together. `story.held()` gives how many are held now. |
 
 An article is held until its word ends, and a list's latest item (unless it's the first) until the next has text or the list ends. If that would pass the limit, the smoother guesses, and adds one to `story.guesses`. The article then goes by as much of its word as fits, and the item gets a plain comma, even if it turns out to be the last.
+
+Text in a clause waits until it's known whether it, and all before it, is kept. Text that's known to be left out isn't held. Waiting text counts toward the same limit as it was typed, with a byte for each space and code. The six codes for clauses take no room, except for a byte for each list that one ends, and up to two for an inner clause's end. If a clause can't wait in the room that a held article or item leaves, it counts as many throughout, and that's one guess. So put a long stretch after the list, where it needn't wait.
 
 Nesting has no limit, and takes memory outside the hold limit.
 
 ## What's proved and what's tested
-These are proved of the text that `push` and `finish` give out, for any input, any options and any way of cutting the fragments. Each says where its proof stops.
+These are proved of the text that `push` and `finish` give out, for any input, any options and any way of cutting the fragments. Each says where its proof stops. Where there are clauses, your words, breaks, items and articles mean those that the clauses keep. Outside a clause, everything is proved to be kept.
 
 - **Your words all come out, once each and in order.** The only change to them is a capital, and all that's added is articles, list separators and breaks. Which letter gets a capital is only tested.
 - **Neighboring breaks give one, the strongest.** The prose never has a doubled blank line or space, or a space at either end of a line. A passage's first break is dropped, and so is a space at a list's end if closing punctuation or the passage's end is next.
 - **An empty item leaves no comma.** There's one separator between two items that have text, and none anywhere else. An article alone doesn't count as text. Whether it reads ",", "and" or "or" is only tested, and so is `serial_comma`.
 - **An article follows the whole of the next word, and your exceptions win.** If any entry matches that word, the best match is found, and its article is printed. Otherwise the built-in choice is. A word also ends where another article is printed. The proof allows either article if the word overflows the holding buffer, or if the next article, the next item or the passage's end comes before any word. Those cases are only tested.
-- **Nothing is lost, and nothing is held without a reason.** Whatever hasn't come out is in the holding buffer, apart from breaks and articles that no text has followed yet. After `push`, the buffer has at most `hold_limit` bytes. It's empty, or else begins at an article whose word hasn't ended, or at the comma before an open list's latest item. After `finish` it's empty. That a comma is never guessed too soon, and the count in `guesses`, are only tested.
+- **Nothing is lost, and nothing is held without a reason.** Whatever hasn't come out is in the holding buffer, apart from breaks and articles that no text has followed yet. After `push`, the buffer has at most `hold_limit` bytes, counting what waits in clauses. Apart from what waits in an open clause, it's empty, or else begins at an article whose word hasn't ended, or at the comma before an open list's latest item. After `finish` it's empty. That a comma is never guessed too soon, and the count in `guesses`, are only tested.
+- **A clause keeps just the stretches that fit its count, once each and in order.** It holds none that its count has ruled out. That's proved of one clause's buffer, given its stretches and told of its items. Finding those in the text, passing what's kept out through nested clauses, doing so promptly, and when a clause is guessed are only tested.
 - **No text makes `push` or `finish` panic or hang,** unless memory runs out or one smoother handles more than 2^55 bytes (36 petabytes). Their marks are in order and between characters, as `render` requires.
 
 The proofs take these from the code, so they're only tested: the byte for each code, which characters make up a word, how an exception and a word that isn't ASCII are folded for comparing, and whether the built-in choice of article is good English.
@@ -73,9 +101,9 @@ Also only tested: `expand_tags`, that marks nest and cover the right words, and 
 
 `stet add` reports two calls of `panic`. One is for the limit above, or for 4 GB of exceptions, and the other checks the built-in exceptions during the build.
 
-To read the proofs, start with the claims in smoother.stet. They tie the input and output to a ledger (ledger.stet), which only takes prose that keeps the rules in rules.stet. proved.stet shows that those rule out stray commas, lone articles and doubled breaks, and exceptions.stet has the claims on matching. The lemmas are in proofs/.
+To read the proofs, start with the claims in smoother.stet. They tie what's kept and the output to a ledger (ledger.stet), which only takes prose that keeps the rules in rules.stet. proved.stet shows that those rule out stray commas, lone articles and doubled breaks, exceptions.stet has the claims on matching, and wording.stet has those on a clause's stretches. The lemmas are in proofs/.
 
 ## Speed
-bench/main.stet times 32 MB of each kind of text. On one server core, plain description runs at about 6 GB/s, text that's dense with codes at 250 MB/s, and a mix in 24-byte scraps at 350 MB/s. The slowest that it tries, endlessly nested lists a byte at a time, runs at 15 MB/s.
+bench/main.stet times 32 MB of each kind of text. On one server core, plain description runs at about 6 GB/s, text that's dense with codes at 250 MB/s, and a mix in 24-byte scraps at 350 MB/s. The slowest that it tries, endlessly nested lists a byte at a time, runs at 15 MB/s. Text that's all clauses runs at about a quarter of the speed of other text that's dense with codes.
 
-Ending a list moves the text that's held after its comma, so a very large `hold_limit` makes deep nesting slow. Lists nested 80,000 deep take 7 ms with the default, and 7 s with no limit to speak of.
+Ending a list moves the text that's held after its comma, so a very large `hold_limit` makes deep nesting slow. Lists nested 80,000 deep take 7 ms with the default, and 7 s with no limit to speak of. Ending a clause copies what it held, so the same goes for clauses, which take 0.3 s at that depth with no limit.
