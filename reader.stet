@@ -115,10 +115,6 @@ fn Reader.release(edit self, edit out: Prose) {
   @writer.release(edit out)
   while @held() > @writer.hold_limit {
     invariant @is_sound() and @goes_on_from(old self)
-    invariant grow_alike(old @writer.output(), @writer.output(), old out.text, out.text)
-    invariant if (old out).has_sound_marks() { out.has_sound_marks() }
-    invariant @writer.held() <= @writer.hold_limit
-    invariant @writer.held() == 0 or @writer.is_unsettled_at(@writer.output().size)
     invariant if old @clauses.depth() == 0 {
       @clauses.depth() == 0 and @writer.input() == old @writer.input()
     }

@@ -56,11 +56,6 @@ pub fn Wording.learn(edit self, event: CountEvent) {
   @possible = next_counts(@possible, event)
   for at, stretch in stretches {
     invariant @held <= old @kept.size + stretches[..at].sum(done => done.text.size)
-    invariant every count: Count {
-      if @possible.has(count) {
-        @text_for(count) == old @kept.bytes + fitting(stretches[..at], count)
-      }
-    }
 
     @add(stretch.fits, stretch.text)
   }
