@@ -85,7 +85,7 @@ Text in a clause waits until it's known whether it, and all before it, is kept. 
 Nesting has no limit, and takes memory outside the hold limit.
 
 ## What's proved and what's tested
-These are proved of the text that `push` and `finish` give out, for any input, any options and any way of cutting the fragments. Each says where its proof stops. Where there are clauses, your words, breaks, items and articles mean those that the clauses keep. Outside a clause, everything is proved to be kept.
+These are proved of the text that `push` and `finish` give out, for any input, any options and any way of cutting the fragments. Each says where its proof stops. Where there are clauses, your words, breaks, items and articles mean those that the clauses keep. Text without clauses is proved to be kept whole.
 
 - **Your words all come out, once each and in order.** The only change to them is a capital, and all that's added is articles, list separators and breaks. Which letter gets a capital is only tested.
 - **Neighboring breaks give one, the strongest.** The prose never has a doubled blank line or space, or a space at either end of a line. A passage's first break is dropped, and so is a space at a list's end if closing punctuation or the passage's end is next.
