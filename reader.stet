@@ -1,6 +1,5 @@
 // Sends clauses through their filter, and all other text straight to the writer.
 
-import hint
 import ./clauses { Clauses }
 import ./codes { Code }
 import ./draft { grow_alike }
@@ -26,7 +25,7 @@ pub fn Reader.new(take writer: Writer) -> Reader { Reader { writer } }
 pub fn Reader.held(self) -> Size { Size.of(@writer.held() + @clauses.held) else out_of_room() }
 
 // Reads some text, and adds the prose that's now settled to `out`.
-pub inline fn Reader.read_block(edit self, block: Str, edit out: Prose) {
+pub fn Reader.read_block(edit self, block: Str, edit out: Prose) {
   proved require @is_sound()
   claim @is_sound() and @goes_on_from(old self)
   claim @held() <= @writer.hold_limit
@@ -42,7 +41,6 @@ pub inline fn Reader.read_block(edit self, block: Str, edit out: Prose) {
     @writer.release(edit out)
   } else {
     @read_from_clause(block[at..], edit out)
-    @release(edit out)
   }
 }
 
@@ -59,7 +57,7 @@ pub fn Reader.finish(edit self, edit out: Prose) {
   @writer.finish(edit out)
 }
 
-fn Reader.read_up_to_clause(edit self, text: Str) -> Size {
+inline fn Reader.read_up_to_clause(edit self, text: Str) -> Size {
   proved require @is_sound()
 
   if @clauses.depth() > 0 { 0 } else { @writer.read_block(text, stops_at_clause: true) }
@@ -69,10 +67,11 @@ fn Reader.read_from_clause(edit self, text: Str, edit out: Prose) {
   proved require @clauses.depth() > 0 or text.get(0) == Code.clause.byte
   proved require @is_sound()
   claim @is_sound() and @goes_on_from(old self)
+  claim @held() <= @writer.hold_limit
+  claim @writer.held() == 0 or @writer.is_unsettled_at(@writer.output().size)
   claim grow_alike(old @writer.output(), @writer.output(), old out.text, out.text)
   claim if (old out).has_sound_marks() { out.has_sound_marks() }
 
-  hint.no_inline()  // This keeps `push` small for text that has no clauses.
   var at = 0
   while at < text.size {
     invariant @is_sound() and @goes_on_from(old self)
@@ -88,6 +87,8 @@ fn Reader.read_from_clause(edit self, text: Str, edit out: Prose) {
     if @held() > @writer.hold_limit { @release(edit out) }
     at += @read_up_to_clause(text[at..])
   }
+
+  @release(edit out)
 }
 
 fn Reader.write_kept(edit self) {
