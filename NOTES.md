@@ -1,7 +1,7 @@
 # Notes
 
 ## Open questions
-- Should a prompt keep its space in a clause that was never closed? A passage's end ends the clause first, just as `[/clause]` would, so `[clause]> ` prints ">". A list that was never closed keeps that space, and a clause could too.
+- May a whole list be held, so that a late comma can change all of its separators? The semicolon ticket's rule 1 needs that when the first item with a comma of its own is the third or later, but rule 5 below forbids it, and the ticket doesn't name that rule. So rule 5 stands, and `[list]Oslo[item]Rome[item]Paris, France[end]` gives "Oslo, Rome; and Paris, France", where the ticket would have "Oslo; Rome; and Paris, France". Holding would keep every list without such a comma waiting from its second item to its end, and one longer than the limit could still come out mixed.
 
 ## Rules that must always hold
 1. My words all come out, once each, in the order that I wrote them, apart from those in a stretch that a clause leaves out.
@@ -14,6 +14,8 @@
 8. No text can stop my story.
 9. Unless a guess is counted, a clause prints just the wording that fits the number of items that its list has with text.
 10. A stretch that's left out leaves no stray comma, lone article or doubled blank line.
+11. The commas that I type come out as commas.
+12. A list in which no item has a comma of its own is never joined by semicolons.
 
 ## Other rules
 - Fragments are UTF-8 text, so they're cut between characters.
@@ -27,11 +29,15 @@
 - A whole-word exception also matches before a hyphen or an apostrophe. The longest match wins, and a whole word beats a prefix of the same length. An entry that isn't one word, or is listed for both articles, is refused. Spaces around an entry's word are ignored, and so is the dot that tells Turkish i from ı.
 - An item is empty if it has no visible text. The breaks, styles and sentence starts that it asks for still apply.
 - Text between a list's start and its first item code is an item.
-- A comma or a conjunction stays on the line of the item before it.
+- A comma, a semicolon or a conjunction stays on the line of the item before it.
+- A list of three or more items that have text is joined by semicolons if an item has a comma of its own. They begin just before the first such item, and there's always one before the "and" or "or".
+- An item's own comma is one that I typed in it, with a break next in the prose, and then more text in the same item. It counts only for the innermost list around it.
+- A no-break space after a comma isn't a break, and text in an inner list is more text in the outer item.
+- A separator that's guessed is a semicolon if its list is known by then to have an item with a comma of its own. It stays as it was guessed.
 - A space just before a list's end is dropped if the passage's end comes next, or one of these closing marks: `. , ; : ! ? ) ] ” …`
 - Outside a list, an item code asks for a space. An end with no list or style to end is ignored.
 - A style that's turned on twice takes two ends. A style's span is never empty, and never begins or ends with a break. If two overlap, the inner one ends with the outer, and begins again at the next text.
-- A clause's end drops the space before it in the same cases as `[end]`, whatever ended the clause.
+- A clause's end drops the space before it in the same cases as `[end]`, whatever ended the clause. So `[clause]> ` at a passage's end prints ">".
 - An item or end code of a list around a clause ends the clause even from a stretch that's left out. With no list open at all, neither code ends a clause.
 - When waiting text doesn't fit beside a held comma or article, it's the clause that's guessed. Of nested clauses, the outermost that's keeping anything waiting is guessed first, and the next only if there's still no room.
 - An item that holds an unsettled clause counts as soon as that clause has text both for none and for many, since some is then sure to be kept.
