@@ -2,18 +2,29 @@
 //
 // An item counts only once it has visible text. At that moment a comma is written before it, and
 // held. The comma stands if another item follows, and turns into the conjunction if the list ends.
+// Once an item has a comma of its own, its list's joining commas are written as semicolons.
 
 import ./draft { Draft }
 
-pub table Conjunction | plain: Str | serial: Str {
-  all_of              | " and"     | ", and"
-  one_of              | " or"      | ", or"
+pub table Conjunction | plain: Str | serial: Str | with_semicolon: Str {
+  all_of              | " and"     | ", and"     | "; and"
+  one_of              | " or"      | ", or"      | "; or"
 }
 
-type OpenList { conjunction: Conjunction, items: Size = 0 }
+type OpenList { conjunction: Conjunction, items: Size = 0, has_own_comma: Bool = false }
 
 // Items are only counted up to three, since all longer lists are joined alike.
 fn OpenList.count_item(edit self) { @items = min(@items + 1, 3) }
+
+fn OpenList.separator(self) -> Str {
+  if @has_own_comma { ";" } else { "," }
+}
+
+fn OpenList.last_separator(self, serial_comma: Bool) -> Str {
+  if @items <= 2 { return @conjunction.plain }
+  if @has_own_comma { return @conjunction.with_semicolon }
+  if serial_comma { @conjunction.serial } else { @conjunction.plain }
+}
 
 pub type Lists {
   serial_comma: Bool,
@@ -22,6 +33,9 @@ pub type Lists {
   // How many of those are in an item that has text. Text in an inner item is in the outer ones too,
   // so they're always the first ones.
   with_text: Size = 0,
+
+  // If the latest text ends with what may be its list's first own comma, that list's index.
+  typed_comma_level: Size? = none,
 
   // The positions of the held commas, oldest first. A list with two items or more has one, unless
   // it was given up, and then so were all older ones. So the last is the innermost such list's.
@@ -81,8 +95,7 @@ pub fn Lists.end(edit self) -> (Size, Str)? {
   if list.items < 2 { return none }
   comma = try @commas.pop_back()
   @levels = proof_only(@levels[..@commas.size])
-  is_serial = @serial_comma and list.items > 2
-  (comma, if is_serial { list.conjunction.serial } else { list.conjunction.plain })
+  (comma, list.last_separator(@serial_comma))
 }
 
 pub spec fn Lists.is_ended_from(self, before: Lists) -> Bool {
@@ -102,13 +115,13 @@ pub fn Lists.write_comma(edit self, edit draft: Draft) {
   if @open[@with_text].items >= 2 { @commas.pop_back() }  // The one before it stands.
   @levels = proof_only(@levels[..@commas.size] + [@with_text])
   @commas.push_back(draft.end())
-  draft.add(",")
+  draft.add(@open[@with_text].separator())
   @open[@with_text].count_item()
   @with_text += 1
 }
 
 // Call this whenever visible text is written, after any comma that it needs.
-pub fn Lists.note_text(edit self) {
+pub fn Lists.note_text(edit self, text: Str) {
   claim @depth() == @started() == old @depth() and not @needs_comma()
 
   for level in @with_text..@open.size {
@@ -125,6 +138,26 @@ pub fn Lists.note_text(edit self) {
   }
 
   @with_text = @open.size
+  @typed_comma_level = if text.ends_with(",") and @seeks_own_comma() {
+    @open.size - 1
+  } else {
+    none
+  }
+}
+
+// Whether a comma that's typed now could change how a list is joined.
+pub fn Lists.seeks_own_comma(self) -> Bool { @open.last() is some(list) and not list.has_own_comma }
+
+// Whether the latest text ends with such a comma, and its item hasn't ended since.
+pub fn Lists.is_after_typed_comma(self) -> Bool {
+  @typed_comma_level is some(level) and level + 1 == @with_text
+}
+
+// Call this when a break and more text follow that comma.
+pub fn Lists.note_own_comma(edit self) {
+  require @is_after_typed_comma()
+
+  @open[@with_text - 1].has_own_comma = true
 }
 
 pub fn Lists.oldest_comma(self) -> Size? {

@@ -161,7 +161,7 @@ pub fn Writer.read_block(edit self, block: Str, stops_at_clause: Bool) -> Size {
 
     var end = at + 1
     if codes.meanings[block[at]] is :text {
-      end = runs.end(block, at)
+      end = @run_end(block, at)
       @write_run(block[at..end])
     } else if block[at] == Code.clause.byte and stops_at_clause {
       break
@@ -173,6 +173,17 @@ pub fn Writer.read_block(edit self, block: Str, stops_at_clause: Bool) -> Size {
   }
 
   at
+}
+
+// A run is cut after its list's first own comma, so that it's read just as if a fragment had ended
+// there.
+fn Writer.run_end(self, block: Str, start: Size) -> Size {
+  require start < block.size
+
+  end = runs.end(block, start)
+  if not @lists.seeks_own_comma() { return end }
+  comma = block.bytes[start..end].find_bytes(", ") else return end
+  start + comma + 1
 }
 
 fn Writer.read_request(edit self, byte: u8) {
@@ -336,6 +347,7 @@ fn Writer.write_text(edit self, run: Str) {
   claim @is_sound() and @has_heard() and @input() == old @input() + run.bytes
 
   proof no_requests(@lists.depth())
+  @follow_typed_comma(run)
   @settle_before_comma()
   piece = @write_separator(run)
   @styles.begin(edit @draft)
@@ -355,6 +367,12 @@ fn Writer.write_text(edit self, run: Str) {
     proof_only(Piece { ..piece, shown: @draft.written[start..] }),
   )
   @follow_word(start)
+}
+
+// A typed comma is its item's own if a break is printed between it and more of that item.
+fn Writer.follow_typed_comma(edit self, next: Str) {
+  if not @lists.is_after_typed_comma() or @gap.before(next) is :nothing { return }
+  @lists.note_own_comma()
 }
 
 // This makes sure that a held article always comes after every held comma.
@@ -396,7 +414,7 @@ fn Writer.write_separator(edit self, next: Str) -> ProofOnly<Piece> {
     @gap = @gap.merge(:space)
   }
 
-  @lists.note_text()
+  @lists.note_text(next)
   gap = if @has_text { @gap.before(next).text } else { "" }
   @draft.add(gap)
   @has_text = true
@@ -413,6 +431,7 @@ fn Writer.write_waiting_article(edit self) {
   @requests = article.requests_before
   text = if article.wants_capital { "A" } else { "a" }
   @end_word()
+  @follow_typed_comma(text)
   @settle_before_comma()
   piece = @write_separator(text)
   @styles.begin_reserved(edit @draft)
