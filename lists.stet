@@ -153,11 +153,15 @@ pub fn Lists.is_after_typed_comma(self) -> Bool {
   @typed_comma_level is some(level) and level + 1 == @with_text
 }
 
-// Call this when a break and more text follow that comma.
-pub fn Lists.note_own_comma(edit self) {
+// Call this when a break and more text follow that comma. Returns the position of the comma before
+// its item, if that's still held.
+pub fn Lists.note_own_comma(edit self) -> Size? {
   require @is_after_typed_comma()
 
-  @open[@with_text - 1].has_own_comma = true
+  edit list = @open[@with_text - 1]
+  list.has_own_comma = true
+  if list.items < 2 { return none }
+  try @commas.last()
 }
 
 pub fn Lists.oldest_comma(self) -> Size? {

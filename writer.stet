@@ -372,7 +372,9 @@ fn Writer.write_text(edit self, run: Str) {
 // A typed comma is its item's own if a break is printed between it and more of that item.
 fn Writer.follow_typed_comma(edit self, next: Str) {
   if not @lists.is_after_typed_comma() or @gap.before(next) is :nothing { return }
-  @lists.note_own_comma()
+  @enforce_limit()
+  comma = @lists.note_own_comma() else return
+  @draft.replace_byte(comma, ";")
 }
 
 // This makes sure that a held article always comes after every held comma.

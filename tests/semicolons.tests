@@ -1,5 +1,5 @@
-import smoother { Options }
-import ./helpers { smooth }
+import smoother { Options, Smoother }
+import ./helpers { say, smooth }
 
 test "items with commas of their own are joined by semicolons" {
   options = Options { serial_comma: each(true, false) }
@@ -7,6 +7,14 @@ test "items with commas of their own are joined by semicolons" {
     == "You see Alice, your aunt; Bob, the cook; and an owl."
   expect smooth("[choice]up, quickly[item]down[item]out[end]?", options)
     == "up, quickly; down; or out?"
+}
+
+test "the separator before such an item is a semicolon too" {
+  options = Options { serial_comma: each(true, false) }
+  typed = "Sail to [choice][item]Oslo[item][item]Paris, France[item]Rome[item]Cork[end]?"
+  expect smooth(typed, options) == "Sail to Oslo; Paris, France; Rome; or Cork?"
+  expect smooth("[list]v[item][list]w[item]x[end], y[item]z[end]") == "v; w and x, y; and z"
+  expect smooth("[list]u[item][list]v, w[item]x[end][item]z[end]") == "u, v, w and x, and z"
 }
 
 test "two items are joined by their conjunction alone" {
@@ -68,4 +76,32 @@ test "a style doesn't hide a comma, and the next list starts afresh" {
   expect smooth(
     "[list][i]Run,[/i] Rabbit[item]Emma[item]Kim[end]. [list]Tea[item]jam[item]ham[end]."
   ) == "<italic>Run,</italic> Rabbit; Emma; and Kim. Tea, jam, and ham."
+}
+
+test "still only the latest item is held" {
+  var filter = Smoother.new()
+  expect say(edit filter, "[list]tea, hot") == "tea, hot"
+  expect say(edit filter, "[item]jam[item]") == "" and filter.held() == 5
+  expect say(edit filter, "h") == "; jam"
+  expect say(edit filter, "am[end]") == "; and ham" and filter.held() == 0
+}
+
+// See the open question in NOTES.md.
+test "so a late comma can't change the separators that are already settled" {
+  var filter = Smoother.new()
+  expect say(edit filter, "[list]Oslo[item]Rome[item]Paris") == "Oslo, Rome"
+  expect say(edit filter, ", France[end]") == "; and Paris, France" and filter.guesses == 0
+  expect smooth("[list]Oslo[item]Rome[item]Paris, France[item]Cork[end]")
+    == "Oslo, Rome; Paris, France; and Cork"
+}
+
+test "a separator that's guessed goes by the commas that came within the limit" {
+  (hold_limit, typed, expected) = each(
+    (8, "Oslo[item]Paris, France[item]Ayr", "Oslo; Paris, France; and Ayr"),
+    (7, "Oslo[item]Paris, France[item]Ayr", "Oslo, Paris, France; and Ayr"),
+    (5, "Paris, France[item]Ayr[item]Oslo", "Paris, France; Ayr; Oslo"),
+  )
+  var filter = Smoother.new(Options { hold_limit })
+  expect say(edit filter, "[list]{typed}[end]") == expected and filter.guesses == 1
+  expect smooth("[list]{typed}[end]", Options { hold_limit }) == expected
 }
