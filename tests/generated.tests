@@ -32,6 +32,20 @@ fn jumble_with_clauses(edit rng: random.Rng) -> List<Token> {
   tokens
 }
 
+// The other jumbles have no commas, and few lists of three items.
+fn jumble_with_commas(edit rng: random.Rng) -> List<Token> {
+  (comma, item) = (Token.char(','), Token.code(:item))
+  scraps: List<List<Token>> = [[comma], [comma, :char(' ')], [item, :char('x')]]
+  var tokens = [Token.code(:list)]
+    + if rng.below(3) == 0 { jumble_with_clauses(edit rng) } else { jumble(edit rng) }
+  for _ in 0..rng.below(12) {
+    at = rng.below(tokens.size + 1)
+    tokens = tokens[..at] + scraps[rng.below(scraps.size)] + tokens[at..]
+  }
+
+  tokens
+}
+
 fn spelled(tokens: [Token]) -> Text {
   tokens
     .map(token => match token {
@@ -84,18 +98,54 @@ fn authors_chars(text: Str) -> List<Char> {
   text.replace("É", "é").lower_ascii().char_list().filter(char => visible_chars.contains("{char}"))
 }
 
+fn expect_as_modeled(prose: Prose, tokens: [Token], serial_comma: Bool) {
+  expected = model.smooth(clause_model.kept(tokens), serial_comma)
+  expect prose.text == expected.text
+  for at, styles in expected.styles { expect styles_at(prose, at) == styles }
+  expect_tidy_marks(prose)
+}
+
 test "it agrees with the model" (seed: u64, serial_comma: Bool) {
   var rng = random.new(seed), filter = with_options(4096, serial_comma)
   for round in 0..40 {
     tokens = if round < 20 { jumble(edit rng) } else { jumble_with_clauses(edit rng) }
-    prose = passage(edit filter, spelled(tokens))
-    expected = model.smooth(clause_model.kept(tokens), serial_comma)
-    expect prose.text == expected.text
-    for at, styles in expected.styles { expect styles_at(prose, at) == styles }
-    expect_tidy_marks(prose)
+    expect_as_modeled(passage(edit filter, spelled(tokens)), tokens, serial_comma)
   }
 
   expect filter.guesses == 0
+}
+
+test "it agrees with the model on typed commas" (seed: u64, serial_comma: Bool) {
+  var rng = random.new(seed), filter = with_options(4096, serial_comma)
+  for _ in 0..10 {
+    tokens = jumble_with_commas(edit rng)
+    expect_as_modeled(passage(edit filter, spelled(tokens)), tokens, serial_comma)
+  }
+
+  expect filter.guesses == 0
+}
+
+// A colon is read just like a comma, except that it never brings semicolons.
+test "at any limit, typed commas stay commas, and change nothing but separators" (seed: u64) {
+  var rng = random.new(seed)
+  for _ in 0..20 {
+    tokens = jumble_with_commas(edit rng)
+    limit = rng.below(24)
+    var filter = with_options(limit, true), out = Prose {}
+    var twin = with_options(limit, true), with_colons = Prose {}
+    for token in tokens {
+      filter.push(spelled([token]), edit out)
+      twin.push(spelled([token]).replace(",", ":"), edit with_colons)
+      expect filter.held() == twin.held() and filter.guesses == twin.guesses
+    }
+
+    filter.finish(edit out)
+    twin.finish(edit with_colons)
+    expect (out, filter.guesses) == in_one_push(tokens, limit)
+    expect out.text.replace(";", ",") == with_colons.text.replace(":", ",")
+    expect out.marks == with_colons.marks
+    for at, byte in with_colons.text.bytes { expect byte != ':' or out.text[at] == ',' }
+  }
 }
 
 test "a small holding buffer costs no words, and every guess is counted" (

@@ -9,6 +9,11 @@ test "a fragment of several blocks comes out whole, wherever they end" {
   expect say(edit filter, lead + typed.repeat(1500)) == lead + expected.repeat(1500)
 }
 
+test "an item's own comma is found wherever a block ends" {
+  item = "x".repeat(each(16_378..=16_386)) + ", y"
+  expect smooth("[list]{item}[item]v[item]w[end]") == "{item}; v; and w"
+}
+
 test "the default limit holds exactly 4096 bytes" {
   item = "y".repeat(4094)
   expect smooth("[list]x[item]{item}[end]") == "x and {item}"

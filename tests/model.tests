@@ -1,5 +1,6 @@
 // A slow, plain smoother that sees the whole passage, and so can look ahead where the real one has
-// to hold text back. It shares no code with the real one, and knows only the characters below.
+// to hold text back. It shares no code with the real one, and knows only commas and the
+// characters below.
 
 import smoother { Code, Style }
 
@@ -28,7 +29,7 @@ fn Expected.add(edit self, text: Str, spans: [Span]) {
 pub fn smooth(tokens: [Token], serial_comma: Bool) -> Expected {
   lists = lists_in(tokens)
   printed = List.filled_by(tokens.size, at => at).filter(at => is_printed(tokens, lists, at))
-  separators = separators_in(lists, printed, serial_comma)
+  separators = separators_in(tokens, lists, printed, serial_comma)
   var out = Expected {}, previous: Int? = none
   for at in printed {
     spans = spans_after(tokens[..at])
@@ -87,7 +88,12 @@ fn is_printed(tokens: [Token], lists: [ListSpan], at: Int) -> Bool {
   false
 }
 
-fn separators_in(lists: [ListSpan], printed: [Int], serial_comma: Bool) -> Map<Int, Text> {
+fn separators_in(
+  tokens: [Token],
+  lists: [ListSpan],
+  printed: [Int],
+  serial_comma: Bool,
+) -> Map<Int, Text> {
   var separators = Map<Int, Text>()
   for list in lists {
     var starts = List<Int>()
@@ -99,9 +105,33 @@ fn separators_in(lists: [ListSpan], printed: [Int], serial_comma: Bool) -> Map<I
     for item in 1..starts.size { separators[starts[item]] = "," }
     if starts.size > 1 { separators[starts[starts.size - 1]] = " {list.word}" }
     if starts.size > 2 and serial_comma { separators[starts[starts.size - 1]] = ", {list.word}" }
+
+    // Only a list's latest item is held, so a comma can't reach back past the start of its own.
+    comma = printed.first_where(at => is_own_comma(tokens, lists, printed, list, at)) else continue
+    if starts.size < 3 { continue }
+    for item in 1..starts.size - 1 {
+      if comma < starts[item + 1] { separators[starts[item]] = ";" }
+    }
+
+    separators[starts[starts.size - 1]] = "; {list.word}"
   }
 
   separators
+}
+
+fn is_own_comma(
+  tokens: [Token],
+  lists: [ListSpan],
+  printed: [Int],
+  list: ListSpan,
+  at: Int,
+) -> Bool {
+  if tokens[at] is not :char(',') { return false }
+  around = lists.filter(other => other.bounds[0] < at < other.bounds[other.bounds.size - 1])
+  next = printed.first_where(later => later > at) else return false
+  around.max_by(other => other.bounds[0]) == list
+    and not list.bounds.any(bound => at < bound < next)
+    and gap_between(tokens, lists, at, next, false) != ""
 }
 
 fn gap_between(
@@ -120,7 +150,8 @@ fn gap_between(
   space = positions.last_where(at => is_one_of(tokens[at], blanks) or is_stray_item(tokens, at))
     else return ""
   is_before_list_end = lists.any(list => space < list.bounds[list.bounds.size - 1] < after)
-  if is_before_list_end and (after == tokens.size or is_one_of(tokens[after], closing_marks)) {
+  if is_before_list_end
+      and (after == tokens.size or is_one_of(tokens[after], closing_marks + ",")) {
     ""
   } else {
     " "
