@@ -16,10 +16,6 @@ type OpenList { conjunction: Conjunction, items: Size = 0, has_own_comma: Bool =
 // Items are only counted up to three, since all longer lists are joined alike.
 fn OpenList.count_item(edit self) { @items = min(@items + 1, 3) }
 
-fn OpenList.separator(self) -> Str {
-  if @has_own_comma { ";" } else { "," }
-}
-
 fn OpenList.last_separator(self, serial_comma: Bool) -> Str {
   if @items <= 2 { return @conjunction.plain }
   if @has_own_comma { return @conjunction.with_semicolon }
@@ -107,6 +103,9 @@ pub spec fn Lists.is_ended_from(self, before: Lists) -> Bool {
 // Whether visible text would now begin an item that isn't the first of its list.
 pub fn Lists.needs_comma(self) -> Bool { @with_text < @open.size and @open[@with_text].items > 0 }
 
+// Whether that comma would be written as a semicolon.
+pub fn Lists.needs_semicolon(self) -> Bool { @needs_comma() and @open[@with_text].has_own_comma }
+
 pub fn Lists.write_comma(edit self, edit draft: Draft) {
   require @needs_comma()
   proved require @has_commas_in(draft)
@@ -115,7 +114,7 @@ pub fn Lists.write_comma(edit self, edit draft: Draft) {
   if @open[@with_text].items >= 2 { @commas.pop_back() }  // The one before it stands.
   @levels = proof_only(@levels[..@commas.size] + [@with_text])
   @commas.push_back(draft.end())
-  draft.add(@open[@with_text].separator())
+  if @needs_semicolon() { draft.add(";") } else { draft.add(",") }
   @open[@with_text].count_item()
   @with_text += 1
 }

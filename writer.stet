@@ -161,7 +161,8 @@ pub fn Writer.read_block(edit self, block: Str, stops_at_clause: Bool) -> Size {
 
     var end = at + 1
     if codes.meanings[block[at]] is :text {
-      end = @run_end(block, at)
+      // A list's first own comma is read just as if a fragment had ended there.
+      end = runs.end(block, at, stops_at_comma: @lists.seeks_own_comma())
       @write_run(block[at..end])
     } else if block[at] == Code.clause.byte and stops_at_clause {
       break
@@ -173,17 +174,6 @@ pub fn Writer.read_block(edit self, block: Str, stops_at_clause: Bool) -> Size {
   }
 
   at
-}
-
-// A run is cut after its list's first own comma, so that it's read just as if a fragment had ended
-// there.
-fn Writer.run_end(self, block: Str, start: Size) -> Size {
-  require start < block.size
-
-  end = runs.end(block, start)
-  if not @lists.seeks_own_comma() { return end }
-  comma = block.bytes[start..end].find_bytes(", ") else return end
-  start + comma + 1
 }
 
 fn Writer.read_request(edit self, byte: u8) {
@@ -370,8 +360,13 @@ fn Writer.write_text(edit self, run: Str) {
 }
 
 // A typed comma is its item's own if a break is printed between it and more of that item.
-fn Writer.follow_typed_comma(edit self, next: Str) {
-  if not @lists.is_after_typed_comma() or @gap.before(next) is :nothing { return }
+inline fn Writer.follow_typed_comma(edit self, next: Str) {
+  if @lists.is_after_typed_comma() and @gap.before(next) is not :nothing { @begin_semicolons() }
+}
+
+fn Writer.begin_semicolons(edit self) {
+  require @lists.is_after_typed_comma()
+
   @enforce_limit()
   comma = @lists.note_own_comma() else return
   @draft.replace_byte(comma, ";")

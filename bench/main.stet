@@ -53,6 +53,8 @@ fn main() {
   measure("both", description + inventory)
   measure("both, in 24-byte scraps", description + inventory, 24)
   measure("both, a byte at a time", description + inventory, 1)
+  measure("items with commas", "[list]Oslo[item]Paris, France[item]Rome, Italy[end]. ")
+  measure("one endless item", "[list]" + "1,000 and ".repeat(10_000))
   measure("lists that never end", "[list]x[item]y")
   measure("those, a byte at a time", "[list]x[item][i]y[/i]", 1)
   measure("deep lists that do end", "[list]x[item][i]y[/i]".repeat(400) + "[end]".repeat(400))
