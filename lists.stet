@@ -30,8 +30,8 @@ pub type Lists {
   // so they're always the first ones.
   with_text: Size = 0,
 
-  // If the latest text ends with what may be its list's first own comma, that list's index.
-  typed_comma_level: Size? = none,
+  // If the latest text ends with a comma, how many lists were open around it, and otherwise 0.
+  typed_comma_depth: Size = 0,
 
   // The positions of the held commas, oldest first. A list with two items or more has one, unless
   // it was given up, and then so were all older ones. So the last is the innermost such list's.
@@ -137,11 +137,7 @@ pub fn Lists.note_text(edit self, text: Str) {
   }
 
   @with_text = @open.size
-  @typed_comma_level = if text.ends_with(",") and @seeks_own_comma() {
-    @open.size - 1
-  } else {
-    none
-  }
+  @typed_comma_depth = if text.bytes.last() == ',' { @open.size } else { 0 }
 }
 
 // Whether a comma that's typed now could change how a list is joined.
@@ -149,7 +145,7 @@ pub fn Lists.seeks_own_comma(self) -> Bool { @open.last() is some(list) and not 
 
 // Whether the latest text ends with such a comma, and its item hasn't ended since.
 pub fn Lists.is_after_typed_comma(self) -> Bool {
-  @typed_comma_level is some(level) and level + 1 == @with_text
+  0 < @typed_comma_depth == @with_text and not @open[@with_text - 1].has_own_comma
 }
 
 // Call this when a break and more text follow that comma. Returns the position of the comma before

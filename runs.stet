@@ -25,8 +25,11 @@ pub simd fn end(bytes: [u8], start: Size, stops_at_comma: Bool = false) -> Size 
   }
 
   while at + 1 < bytes.size {
-    if is_stop(bytes[at], bytes[at + 1]) { return at }
-    if stops_at_comma and is_spaced_comma(bytes[at - 1], bytes[at]) { return at }
+    if bytes[at] <= ' ' {
+      if is_stop(bytes[at], bytes[at + 1]) { return at }
+      if stops_at_comma and is_spaced_comma(bytes[at - 1], bytes[at]) { return at }
+    }
+
     at += 1
   }
 
