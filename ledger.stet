@@ -6,7 +6,8 @@ part proofs/ledger
 import ./english { English }
 import ./exceptions { Article }
 import ./rules {
-  Ending, Piece, Scrap, depth_after, ending_needed, is_a, is_right, is_separator, last_kind, suits,
+  Ending, Piece, Scrap, depth_after, ending_needed, is_a, is_bare_separator, is_right, is_separator,
+  last_kind, suits,
 }
 
 pub spec data Setup { english: English?, hold_limit: Int }
@@ -116,7 +117,7 @@ spec fn offset(pieces: [Piece], at: Int) -> Int {
   printed(pieces[..at]).size
 }
 
-// Whether a position has the comma before the latest item of the list at this level.
+// Whether a position has the comma or semicolon before the latest item of the list at this level.
 pub spec fn Ledger.has_comma_at(self, position: Int, level: Int) -> Bool {
   opaque
 
@@ -126,7 +127,9 @@ pub spec fn Ledger.has_comma_at(self, position: Int, level: Int) -> Bool {
 }
 
 spec fn is_comma(pieces: [Piece], at: Int, position: Int) -> Bool {
-  0 <= at < pieces.size and pieces[at].separator == "," and offset(pieces, at) == position
+  0 <= at < pieces.size
+    and is_bare_separator(pieces[at].separator)
+    and offset(pieces, at) == position
 }
 
 pub spec fn Ledger.article_position(self) -> Int? { offset(@pieces, try @held_article + 1) - 1 }

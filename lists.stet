@@ -103,8 +103,11 @@ pub spec fn Lists.is_ended_from(self, before: Lists) -> Bool {
 // Whether visible text would now begin an item that isn't the first of its list.
 pub fn Lists.needs_comma(self) -> Bool { @with_text < @open.size and @open[@with_text].items > 0 }
 
-// Whether that comma would be written as a semicolon.
-pub fn Lists.needs_semicolon(self) -> Bool { @needs_comma() and @open[@with_text].has_own_comma }
+// What would now be written before visible text.
+pub spec fn Lists.next_separator(self) -> [u8] {
+  if not @needs_comma() { return "" }
+  if @open[@with_text].has_own_comma { ";" } else { "," }
+}
 
 pub fn Lists.write_comma(edit self, edit draft: Draft) {
   require @needs_comma()
@@ -114,7 +117,7 @@ pub fn Lists.write_comma(edit self, edit draft: Draft) {
   if @open[@with_text].items >= 2 { @commas.pop_back() }  // The one before it stands.
   @levels = proof_only(@levels[..@commas.size] + [@with_text])
   @commas.push_back(draft.end())
-  if @needs_semicolon() { draft.add(";") } else { draft.add(",") }
+  if @open[@with_text].has_own_comma { draft.add(";") } else { draft.add(",") }
   @open[@with_text].count_item()
   @with_text += 1
 }

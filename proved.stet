@@ -9,8 +9,8 @@ import ./ledger { Ledger }
 import ./proofs/requests { one_more_request }
 import ./rules { Asked, asked }
 
-// A comma or a conjunction always has the author's text right before it, and visible text after it.
-// It's only written where the author began an item.
+// A comma, a semicolon or a conjunction always has the author's text right before it, and visible
+// text after it. It's only written where the author began an item.
 pub proof fn no_stray_comma(story: Ledger, at: Int) {
   require 0 <= at < story.pieces.size and story.pieces[at].separator != ""
   claim at > 0 and story.scraps[at - 1].kind is :text and story.pieces[at - 1].shown != ""

@@ -70,8 +70,16 @@ pub spec fn keeps_words(scrap: Scrap, piece: Piece) -> Bool {
 }
 
 pub spec fn is_separator(text: [u8]) -> Bool {
-  text == "," or text == " and" or text == ", and" or text == " or" or text == ", or"
+  is_bare_separator(text)
+    or text == " and"
+    or text == ", and"
+    or text == "; and"
+    or text == " or"
+    or text == ", or"
+    or text == "; or"
 }
+
+pub spec fn is_bare_separator(text: [u8]) -> Bool { text == "," or text == ";" }
 
 pub spec fn is_gap(text: [u8]) -> Bool {
   text == "" or text == " " or text == "\n" or text == "\n\n"

@@ -52,6 +52,9 @@ inline fn stops_at(bytes: [u8], at: Size) -> u32 {
 
 inline fn commas_before(bytes: [u8], at: Size) -> u32 {
   require 0 < at and at + lanes < bytes.size
+  claim every lane in 0..lanes {
+    ((result >> lane) & 1 == 1) == is_spaced_comma(bytes[at + lane - 1], bytes[at + lane])
+  }
 
   var stops: u32 = 0
   for lane in 0..lanes {

@@ -299,7 +299,7 @@ fn Writer.end_list(edit self) {
   spec levels = @lists.levels
   (comma, conjunction) = @lists.end() else return
   @draft.replace_byte(comma, conjunction)
-  @ledger = proof_only(@ledger.with_conjunction(comma, levels[levels.size - 1], conjunction))
+  @ledger = proof_only(@ledger.with_separator(comma, levels[levels.size - 1], conjunction))
   if edit @held_article is some(article) { article.position += conjunction.size - 1 }
 }
 
@@ -328,8 +328,26 @@ fn Writer.write_run(edit self, run: Str) {
   proved require @is_sound() and @has_heard() and is_run(run)
   claim @is_sound() and @has_heard() and @input() == old @input() + run.bytes
 
+  if @lists.is_after_typed_comma() and @has_break_before(run) { @begin_semicolons() }
   @write_waiting_article()
   @write_text(run)
+}
+
+// Whether the requests give a break before this text, or before its article if it has one.
+fn Writer.has_break_before(self, run: Str) -> Bool {
+  (@waiting_article?.gap else @gap.before(run)) is not :nothing
+}
+
+// Only the comma before this item can still change, since a list's earlier ones aren't held.
+fn Writer.begin_semicolons(edit self) {
+  require @lists.is_after_typed_comma()
+  proved require @is_sound() and @has_heard()
+  claim @is_sound() and @has_heard() and @input() == old @input()
+
+  @enforce_limit()
+  comma = @lists.note_own_comma() else return
+  @draft.replace_byte(comma, ";")
+  @ledger = proof_only(@ledger.with_separator(comma, @lists.levels[@lists.levels.size - 1], ";"))
 }
 
 fn Writer.write_text(edit self, run: Str) {
@@ -337,7 +355,6 @@ fn Writer.write_text(edit self, run: Str) {
   claim @is_sound() and @has_heard() and @input() == old @input() + run.bytes
 
   proof no_requests(@lists.depth())
-  @follow_typed_comma(run)
   @settle_before_comma()
   piece = @write_separator(run)
   @styles.begin(edit @draft)
@@ -359,19 +376,6 @@ fn Writer.write_text(edit self, run: Str) {
   @follow_word(start)
 }
 
-// A typed comma is its item's own if a break is printed between it and more of that item.
-inline fn Writer.follow_typed_comma(edit self, next: Str) {
-  if @lists.is_after_typed_comma() and @gap.before(next) is not :nothing { @begin_semicolons() }
-}
-
-fn Writer.begin_semicolons(edit self) {
-  require @lists.is_after_typed_comma()
-
-  @enforce_limit()
-  comma = @lists.note_own_comma() else return
-  @draft.replace_byte(comma, ";")
-}
-
 // This makes sure that a held article always comes after every held comma.
 fn Writer.settle_before_comma(edit self) {
   proved require @is_sound() and not (@is_after_article() and @lists.needs_comma())
@@ -389,14 +393,14 @@ fn Writer.settle_before_comma(edit self) {
 fn Writer.write_separator(edit self, next: Str) -> ProofOnly<Piece> {
   proved require @lists.has_commas_in(@draft)
   claim @lists.has_commas_in(@draft)
-  claim result.separator == if (old @lists).needs_comma() { "," } else { "" }
+  claim result.separator == (old @lists).next_separator()
   claim result.gap == (old self).gap_before(next)
   claim @lists.depth() == @lists.started() == old @lists.depth() and not @lists.needs_comma()
   claim @has_text and @gap is :nothing
   claim @draft.written == old @draft.written + result.separator + result.gap
   claim every at, comma in @lists.held_commas() {
     level = @lists.levels[at]
-    if result.separator == "," and at == @lists.levels.size - 1 {
+    if result.separator != "" and at == @lists.levels.size - 1 {
       comma == old @draft.written.size and level == old @lists.started() - 1
     } else {
       (old @lists).held_commas().get(at) == comma
@@ -405,8 +409,7 @@ fn Writer.write_separator(edit self, next: Str) -> ProofOnly<Piece> {
     }
   }
 
-  needs_comma = @lists.needs_comma()
-  if needs_comma {
+  if @lists.needs_comma() {
     @lists.write_comma(edit @draft)
     @gap = @gap.merge(:space)
   }
@@ -416,7 +419,7 @@ fn Writer.write_separator(edit self, next: Str) -> ProofOnly<Piece> {
   @draft.add(gap)
   @has_text = true
   @gap = :nothing
-  proof_only(Piece { separator: if needs_comma { "," } else { "" }, gap, shown: "" })
+  proof_only(Piece { separator: (old @lists).next_separator(), gap, shown: "" })
 }
 
 fn Writer.write_waiting_article(edit self) {
@@ -428,7 +431,6 @@ fn Writer.write_waiting_article(edit self) {
   @requests = article.requests_before
   text = if article.wants_capital { "A" } else { "a" }
   @end_word()
-  @follow_typed_comma(text)
   @settle_before_comma()
   piece = @write_separator(text)
   @styles.begin_reserved(edit @draft)

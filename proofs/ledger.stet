@@ -42,7 +42,7 @@ pub spec fn Ledger.with_piece(self, scrap: Scrap, piece: Piece) -> Ledger {
     }
   }
 
-  claim if piece.separator == "," {
+  claim if is_bare_separator(piece.separator) {
     result.has_comma_at(@output().size, rules.asked(scrap.depth, scrap.requests).lowest - 1)
   }
 
@@ -64,7 +64,7 @@ pub spec fn Ledger.with_piece(self, scrap: Scrap, piece: Piece) -> Ledger {
   Ledger { ..self, scraps: @scraps + [scrap], pieces: @pieces + [piece], promised: :nothing }
 }
 
-pub spec fn Ledger.with_conjunction(self, comma: Int, level: Int, text: [u8]) -> Ledger {
+pub spec fn Ledger.with_separator(self, comma: Int, level: Int, text: [u8]) -> Ledger {
   opaque
 
   require @has_comma_at(comma, level) and is_separator(text)
@@ -81,6 +81,8 @@ pub spec fn Ledger.with_conjunction(self, comma: Int, level: Int, text: [u8]) ->
   claim every position: Size, outer: Size {
     if position < comma and @has_comma_at(position, outer) { result.has_comma_at(position, outer) }
   }
+
+  claim if is_bare_separator(text) { result.has_comma_at(comma, level) }
 
   at = range_list(0, @pieces.size).first_where(each => is_comma(@pieces, each, comma)) else never
   piece = Piece { ..@pieces[at], separator: text }
@@ -120,7 +122,7 @@ pub spec fn Ledger.with_article_held(self) -> Ledger {
 
   // Each comma is inside its own piece, and so comes before the article.
   prove every at, piece in @pieces {
-    if piece.separator == "," { offset(@pieces, at) < @output().size - 1 }
+    if is_bare_separator(piece.separator) { offset(@pieces, at) < @output().size - 1 }
   } by {
     splitting(@pieces, at)
     moving(@pieces, @pieces.size - 1, @pieces[@pieces.size - 1], at + 1)
