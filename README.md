@@ -51,6 +51,20 @@ In a string, `{Code.article}` gives the byte. Authors can also type the tags, wh
 
 Spaces and newlines are break requests too. Neighboring requests collapse into the strongest: a space, then a line, then a paragraph. Two typed newlines ask for a paragraph. To indent, or to draw a map, use no-break spaces (U+00A0).
 
+## Semicolons
+A list of three or more items is joined by semicolons once an item has a comma of its own. There's always one before the "and" or the "or", even with `serial_comma` off.
+
+| Typed | Prose |
+|-|-|
+| `[list]Alice, your aunt[item]Bob, the cook[item][a]owl[end]` | Alice, your aunt; Bob, the cook; and an owl |
+| `[choice]Oslo[item]Paris, France[item]Rome[end]` | Oslo; Paris, France; or Rome |
+| `[list]Paris, France[item]Oslo[end]` | Paris, France and Oslo |
+| `[list]1,000 coins[item]tea[item]jam[end]` | 1,000 coins, tea, and jam |
+
+An item's own comma is one that you typed in it, with a space or another break next in the prose, and then more text in the same item. It counts only for the innermost list around it, and not at all if a clause leaves it out.
+
+Only a list's latest item is held, so the semicolons begin just before the first item that has such a comma. If that's the third or later, the earlier separators stay commas, as in "Oslo, Rome; and Paris, France". Put such an item first or second to get semicolons throughout.
+
 ## Clauses
 A clause's wording follows the length of its list, so the engine needn't count.
 
@@ -78,7 +92,7 @@ A clause's wording follows the length of its list, so the engine needn't count.
 | `serial_comma` | true | "x, y, and z", or else "x, y and z" |
 | `hold_limit` | 4096 | The most bytes that are held back, for articles, lists and clauses together. `story.held()` gives how many are held now. |
 
-An article is held until its word ends, and a list's latest item (unless it's the first) until the next has text or the list ends. If that would pass the limit, the smoother guesses, and adds one to `story.guesses`. The article then goes by as much of its word as fits, and the item gets a plain comma, even if it turns out to be the last.
+An article is held until its word ends, and a list's latest item (unless it's the first) until the next has text or the list ends. If that would pass the limit, the smoother guesses, and adds one to `story.guesses`. The article then goes by as much of its word as fits, and the item gets a plain comma, even if it turns out to be the last. That's a semicolon if the list is known by then to have an item with a comma of its own.
 
 Text in a clause waits until it's known whether it, and all before it, is kept. Text that's known to be left out isn't held. Waiting text counts toward the same limit as it was typed, with a byte for each space and code. The six codes for clauses take no room, except for a byte for each list that one ends, and up to two for an inner clause's end. If a clause can't wait in the room that a held article or item leaves, it counts as many throughout, and that's one guess. So put a long stretch after the list, where it needn't wait.
 
@@ -89,9 +103,9 @@ These are proved of the text that `push` and `finish` give out, for any input, a
 
 - **Your words all come out, once each and in order.** The only change to them is a capital, and all that's added is articles, list separators and breaks. Which letter gets a capital is only tested.
 - **Neighboring breaks give one, the strongest.** The prose never has a doubled blank line or space, or a space at either end of a line. A passage's first break is dropped, and so is a space at a list's end if closing punctuation or the passage's end is next.
-- **An empty item leaves no comma.** There's one separator between two items that have text, and none anywhere else. An article alone doesn't count as text. Whether it reads ",", "and" or "or" is only tested, and so is `serial_comma`.
+- **An empty item leaves no comma.** There's one separator between two items that have text, and none anywhere else. An article alone doesn't count as text. Whether it reads ",", ";", "and" or "or" is only tested, and so are `serial_comma` and which commas are an item's own.
 - **An article follows the whole of the next word, and your exceptions win.** If any entry matches that word, the best match is found, and its article is printed. Otherwise the built-in choice is. A word also ends where another article is printed. The proof allows either article if the word overflows the holding buffer, or if the next article, the next item or the passage's end comes before any word. Those cases are only tested.
-- **Nothing is lost, and nothing is held without a reason.** Whatever hasn't come out is in the holding buffer, apart from breaks and articles that no text has followed yet. After `push`, the buffer has at most `hold_limit` bytes, counting what waits in clauses. Apart from what waits in an open clause, it's empty, or else begins at an article whose word hasn't ended, or at the comma before an open list's latest item. After `finish` it's empty. That a comma is never guessed too soon, and the count in `guesses`, are only tested.
+- **Nothing is lost, and nothing is held without a reason.** Whatever hasn't come out is in the holding buffer, apart from breaks and articles that no text has followed yet. After `push`, the buffer has at most `hold_limit` bytes, counting what waits in clauses. Apart from what waits in an open clause, it's empty, or else begins at an article whose word hasn't ended, or at the comma or semicolon before an open list's latest item. After `finish` it's empty. That a comma is never guessed too soon, and the count in `guesses`, are only tested.
 - **A clause keeps just the stretches that fit its count, once each and in order.** It holds none that its count has ruled out. That's proved of one clause's buffer, given its stretches and told of its items. Finding those in the text, passing what's kept out through nested clauses, doing so promptly, and when a clause is guessed are only tested.
 - **No text makes `push` or `finish` panic or hang,** unless memory runs out or one smoother handles more than 2^55 bytes (36 petabytes). Their marks are in order and between characters, as `render` requires.
 

@@ -79,8 +79,8 @@ pub fn Smoother.new(take options: Options = Options {}) -> Smoother {
 
 // Takes the next fragment, and adds the prose that's now settled to `out`.
 pub fn Smoother.push(edit self, fragment: Str, edit out: Prose) {
-  // Apart from what waits in a clause, text is only held from a comma or an article that later text
-  // could change.
+  // Apart from what waits in a clause, text is only held from a separator or an article that later
+  // text could change.
   claim @held() <= @hold_limit and @hold_limit == old @hold_limit
   claim @reader.writer.held() == 0 or @reader.writer.is_unsettled_at(@output().size)
 

@@ -58,7 +58,7 @@ pub spec fn Writer.input(self) -> [u8] { @ledger.input() + @requests }
 
 pub spec fn Writer.output(self) -> [u8] { @draft.released }
 
-// Whether the byte at a position is a comma or an article that later text could still change.
+// Whether the byte at a position is a separator or an article that later text could still change.
 pub spec fn Writer.is_unsettled_at(self, position: Int) -> Bool {
   needed = rules.ending_needed(@ledger.phrase(), @hold_limit)
   (@ledger.article_position() == position
