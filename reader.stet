@@ -76,7 +76,6 @@ fn Reader.read_from_clause(edit self, text: Str, edit out: Prose) {
   while at < text.size {
     invariant @is_sound() and @goes_on_from(old self)
     invariant grow_alike(old @writer.output(), @writer.output(), old out.text, out.text)
-    invariant if (old out).has_sound_marks() { out.has_sound_marks() }
     invariant text.is_boundary(at)
     invariant at == text.size or @clauses.depth() > 0 or text[at] == Code.clause.byte
 
@@ -115,7 +114,6 @@ fn Reader.release(edit self, edit out: Prose) {
 
   @writer.release(edit out)
   while @held() > @writer.hold_limit {
-    invariant @is_sound() and @goes_on_from(old self)
     invariant if old @clauses.depth() == 0 {
       @clauses.depth() == 0 and @writer.input() == old @writer.input()
     }

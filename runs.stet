@@ -4,8 +4,8 @@
 const lanes = 32
 
 // Given the position of a byte of text, returns where its run ends: at a control byte, or at a
-// space that doesn't have plain text right after it. With `stops_at_comma`, so does a space that
-// comes right after a comma.
+// space that doesn't have plain text right after it. With `stops_at_comma`, it also ends at a
+// space that comes right after a comma.
 pub simd fn end(bytes: [u8], start: Size, stops_at_comma: Bool = false) -> Size {
   require start < bytes.size
   claim start < result <= bytes.size

@@ -550,6 +550,8 @@ fn Writer.write_capitalized(edit self, text: Str) {
   first = rest.next_char() else return
   @draft.add_char(unicode.title_char(first))
   @draft.add(rest)
+
+  // This names the one character that `is_capitalized` allows to change.
   prove rules.has_capital_at(
     text,
     @draft.written[old @draft.written.size..],
