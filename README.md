@@ -99,23 +99,28 @@ Text in a clause waits until it's known whether it, and all before it, is kept. 
 Nesting has no limit, and takes memory outside the hold limit.
 
 ## What's proved and what's tested
-These are proved of the text that `push` and `finish` give out, for any input, any options and any way of cutting the fragments. Each says where its proof stops. Where there are clauses, your words, breaks, items and articles mean those that the clauses keep. Text without clauses is proved to be kept whole.
+The rules below are proved of the text that `push` and `finish` give out, for any options and any way of cutting the fragments. Each says where its proof stops.
+
+They share one gap, which is clauses. Text passes through the clauses first, and the rules are proved of whatever those let through. Until a passage has a `[clause]`, that's proved to be everything. From the start of the fragment that has one to the passage's end, it's only tested that the right text gets through, even text outside the clause.
 
 - **Your words all come out, once each and in order.** The only change to them is a capital, and all that's added is articles, list separators and breaks. Which letter gets a capital is only tested.
-- **Neighboring breaks give one, the strongest.** The prose never has a doubled blank line or space, or a space at either end of a line. A passage's first break is dropped, and so is a space at a list's end if closing punctuation or the passage's end is next.
-- **An empty item leaves no comma.** There's one separator between two items that have text, and none anywhere else. An article alone doesn't count as text. Whether it reads ",", ";", "and" or "or" is only tested, and so are `serial_comma` and which commas are an item's own.
-- **An article follows the whole of the next word, and your exceptions win.** If any entry matches that word, the best match is found, and its article is printed. Otherwise the built-in choice is. A word also ends where another article is printed. The proof allows either article if the word overflows the holding buffer, or if the next article, the next item or the passage's end comes before any word. Those cases are only tested.
-- **Nothing is lost, and nothing is held without a reason.** Whatever hasn't come out is in the holding buffer, apart from breaks and articles that no text has followed yet. After `push`, the buffer has at most `hold_limit` bytes, counting what waits in clauses. Apart from what waits in an open clause, it's empty, or else begins at an article whose word hasn't ended, or at the comma or semicolon before an open list's latest item. After `finish` it's empty. That a comma is never guessed too soon, and the count in `guesses`, are only tested.
-- **A clause keeps just the stretches that fit its count, once each and in order.** It holds none that its count has ruled out. That's proved of one clause's buffer, given its stretches and told of its items. Finding those in the text, passing what's kept out through nested clauses, doing so promptly, and when a clause is guessed are only tested.
-- **No text makes `push` or `finish` panic or hang,** unless memory runs out or one smoother handles more than 2^55 bytes (36 petabytes). Their marks are in order and between characters, as `render` requires.
+- **Neighboring breaks give one, the strongest.** The prose never has a doubled blank line or space, or a space at either end of a line. Breaks before a passage's first text are dropped. So is a space at a list's end, if closing punctuation or the passage's end is next.
+- **An empty item leaves no comma.** There's one separator between two items that have text, and none anywhere else. An article alone doesn't count as text. Whether a separator reads ",", ";", "and" or "or" is only tested, and that includes `serial_comma` and the rules for semicolons.
+- **"A" or "an" is chosen by the whole of the next word, and your exceptions win.** If any entries match that word, the best match gives the article. Otherwise the built-in rules do. The choice is only tested if the word doesn't fit within `hold_limit`, or if another article, the next item or the passage's end comes before any word.
+- **No more than `hold_limit` bytes are held after `push`, and none after `finish`.** That counts what waits in clauses.
+- **Nothing is lost, and nothing is held without a reason.** Whatever hasn't come out is being held, apart from breaks and articles that no text has followed yet. Unless it's waiting in a clause, held text begins at an article whose word hasn't ended, or at the separator before an open list's latest item. That a separator is never guessed too soon, and the count in `guesses`, are only tested.
+- **No text makes `push` or `finish` hang or panic,** with or without clauses, unless memory runs out or the smoother stops with "more text than it can count". That stop is set at 2^55 bytes (36 petabytes), a figure that the proof doesn't check.
+- **Marks are in order and between characters,** as `render` requires.
 
-The proofs take these from the code, so they're only tested: the byte for each code, which characters make up a word, how an exception and a word that isn't ASCII are folded for comparing, and whether the built-in choice of article is good English.
+One part of a clause is proved: given its stretches and its count, it keeps just those that fit, once each and in order, and holds none that the count has ruled out. The rest is only tested: finding the stretches, counting the items, nesting, passing text on promptly, and when a clause is guessed.
+
+The proofs take these from the code, so they're only tested: the byte for each code, which characters make up a word, which ways of typing a word match the same exception (beyond ASCII upper and lower case), and whether the built-in choice of article is good English.
 
 Also only tested: `expand_tags`, that marks nest and cover the right words, and that the prose is the same wherever fragments are cut. Besides examples, the tests compare random jumbles of text and codes with a plain model.
 
-`stet add` reports two calls of `panic`. One is for the limit above, or for 4 GB of exceptions, and the other checks the built-in exceptions during the build.
+`stet add` reports two calls of `panic`. One is for the stop above, or for 4 GB of exceptions, and the other checks the built-in exceptions during the build.
 
-To read the proofs, start with the claims in smoother.stet. They tie what's kept and the output to a ledger (ledger.stet), which only takes prose that keeps the rules in rules.stet. proved.stet shows that those rule out stray commas, lone articles and doubled breaks, exceptions.stet has the claims on matching, and wording.stet has those on a clause's stretches. The lemmas are in proofs/.
+To read the proofs, start with the claims in smoother.stet. They tie the input and the output to a ledger (ledger.stet), which only takes prose that keeps the rules in rules.stet. proved.stet shows that those rule out stray commas and doubled breaks. It also shows that some text follows each article in its item, though that may be just a full stop or the next paragraph. exceptions.stet has the claims on matching, and wording.stet has those on a clause's stretches. The lemmas are in proofs/.
 
 ## Speed
 bench/main.stet times 32 MB of each kind of text. On one server core, plain description runs at about 6 GB/s, text that's dense with codes at 250 MB/s, and a mix in 24-byte scraps at 350 MB/s. The slowest that it tries, endlessly nested lists a byte at a time, runs at 15 MB/s. Text that's all clauses runs at about a quarter of the speed of other text that's dense with codes.
