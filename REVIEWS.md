@@ -42,3 +42,31 @@ These follow what README.md or NOTES.md says, but could hurt an author.
 - Panicking after 1 GB of prose, and not 2^55 bytes.
 
 Also, `no_lone_article` is met by any text after the article, even a full stop or the next paragraph, so it allows bug 1.
+
+## 2027-01-08, second review, at e199547
+This looked where the first didn't, through a caller that isn't committed and that took the package by `stet add`:
+- 213,000 jumbles with runs of up to 16 KB, characters of up to four bytes, and hold limits from 5 to 2^56. Each was pushed whole, a character at a time, and in pieces to a smoother that had finished another passage and was saved and restored midway. The prose, marks and guesses never differed.
+- The 163,000 of those with no guess, against a separate model of clauses and styles. The right stretches were kept, and letters, digits and brackets had just the styles that they were typed in.
+- `[cap]` on 3,451 letters beyond ASCII, and an exception for each, as a word and a prefix, composed and decomposed. Every exception won. The first review's bug 3 covers 48 letters, ß among them, whose capital is more than one character.
+- About 100 passages by hand, mostly on what's left around an empty item or a left-out stretch, and on ordinary text that looks like tags.
+- 8 shapes of long held text at three limits, where the time grew in step with the size, and a story of 510 MB, in at most 14 MB of memory.
+- README.md's example, the demo, the benchmark, a development build and a caller's own test.
+
+The first review's three bugs are still open, since no code has changed.
+
+### Bugs
+1. **A stretch that's left out leaves a doubled comma, if a typed comma is just before the clause.** This is with the default options, and counts no guess.
+   - Input: `[list][a]box, [clause]holding [list][end][/clause][item][a]bag[item][a]urn[end].`
+   - Right: "a box, a bag, and an urn." Rule 10 in NOTES.md says that a stretch that's left out leaves no stray comma, and this answer still has the typed one, as rule 11 asks. With `tea` in the inner list, it rightly gives "a box, holding tea; a bag; and an urn."
+   - Got: "a box,, a bag, and an urn."
+   - It's akin to the first review's bug 1, and to its gap about an item that ends in a comma, though here no item was typed that way. An author can avoid it by putting the comma inside the clause.
+
+### Gaps for the owner to decide
+- **Outside a list, rules 10 and 11 disagree about that comma.** `You rest, [clause]holding [list][end][/clause].` gives "You rest,.", and `The box, [clause]holding [list][end][/clause], is red.` gives "The box,, is red." Either a typed comma goes, or a stray one stays.
+- **An empty item's capital and breaks land on other text.** `You see [list]tea[item][cap][a][end] here.` gives "You see tea Here." With an item to a line, `You have:[list][item][line]tea[item][line][end].` puts the full stop on a line by itself. An engine that sends the same codes for hidden things, as the demo does, would meet both.
+- **Empty items use up a clause's room to wait.** README.md's clause with 2,042 of `[item][a]` for ITEMS gives "There are here." and one guess, where 2,041 give "The room is bare." That takes an engine that offers every thing in a large world to the list.
+- **A short clause is guessed if it comes just as a long item fills the buffer.** `[list]tea[item]`, 4,085 letters and ` [clause](there [one]is[many]are[any] [list][a]owl[end])[/clause][end]` give "(there are an owl)". With 4,070 or 4,100 letters it's "is". The clause is given up to keep a comma that's then given up too.
+- **No tag can be typed as plain text.** Through `expand_tags`, `Press [i] for inventory, or [a] to attack.` gives "Press for inventory, or a to attack.", with all but "Press" in italics. Key prompts and menus are often written so, and README.md gives no escape.
+- **A word that begins with a closing mark loses its space after a clause or a list.** `Draw your [clause][none]old [any][list][end][/clause].45 now` gives "Draw your old.45 now".
+- **A pause can come before the last words are shown.** After `You open the door and see [a]owl`, only "You open the door and see " has come out. README.md says not to call `finish` at a "press any key" pause, and nothing else lets held text go.
+- **The built-in rules misread a letter in single quotes before a hyphen:** "a 'L'-shaped room" and "an 'U'-turn", though "an “L”-shaped room" and "an 'L' shape" are right. They also give "a H₂O" beside "an H2O".
