@@ -1,7 +1,7 @@
 # Notes
 
 ## Open questions
-- May a whole list be held, so that a late comma can change all of its separators? The semicolon ticket's rule 1 needs that when the first item with a comma of its own is the third or later, but rule 5 below forbids it, and the ticket doesn't name that rule. So rule 5 stands, and `[list]Oslo[item]Rome[item]Paris, France[end]` gives "Oslo, Rome; and Paris, France", where the ticket would have "Oslo; Rome; and Paris, France". Holding would keep every list without such a comma waiting from its second item to its end, and one longer than the limit could still come out mixed.
+None.
 
 ## Rules that must always hold
 1. My words all come out, once each, in the order that I wrote them, apart from those in a stretch that a clause leaves out.
@@ -30,7 +30,7 @@
 - An item is empty if it has no visible text. The breaks, styles and sentence starts that it asks for still apply.
 - Text between a list's start and its first item code is an item.
 - A comma, a semicolon or a conjunction stays on the line of the item before it.
-- A list of three or more items that have text is joined by semicolons if an item has a comma of its own. They begin just before the first such item, and there's always one before the "and" or "or".
+- A list of three or more items that have text is joined by semicolons if an item has a comma of its own. They begin just before the first such item, since a whole list is never held, and there's always one before the "and" or "or".
 - An item's own comma is one that I typed in it, with a break next in the prose, and then more text in the same item. It counts only for the innermost list around it.
 - A no-break space after a comma isn't a break, and text in an inner list is more text in the outer item.
 - A separator that's guessed is a semicolon if its list is known by then to have an item with a comma of its own. It stays as it was guessed.

@@ -86,7 +86,6 @@ test "still only the latest item is held" {
   expect say(edit filter, "am[end]") == "; and ham" and filter.held() == 0
 }
 
-// See the open question in NOTES.md.
 test "so a late comma can't change the separators that are already settled" {
   var filter = Smoother.new()
   expect say(edit filter, "[list]Oslo[item]Rome[item]Paris") == "Oslo, Rome"
