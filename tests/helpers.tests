@@ -28,6 +28,14 @@ pub fn passage(edit filter: Smoother, text: Str) -> Prose {
   whole
 }
 
+// Smooths a passage that should need no guess.
+pub fn surely(typed: Str, options: Options = Options {}) -> Text {
+  var filter = Smoother.new(options)
+  prose = passage(edit filter, expand_tags(typed))
+  expect filter.guesses == 0
+  shown(prose)
+}
+
 pub fn smooth(typed: Str, options: Options = Options {}) -> Text {
   var filter = Smoother.new(options)
   shown(passage(edit filter, expand_tags(typed)))
