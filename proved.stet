@@ -21,6 +21,7 @@ pub proof fn no_stray_comma(story: Ledger, at: Int) {
 }
 
 // An article is never all that's printed for an item: the author's text is next, in the same item.
+// If a list has begun and ended in between, that text is on the same line, and isn't a closing mark.
 pub proof fn no_lone_article(story: Ledger, at: Int) {
   require 0 < at < story.scraps.size and story.scraps[at - 1].kind is :article
 
@@ -28,6 +29,9 @@ pub proof fn no_lone_article(story: Ledger, at: Int) {
 
   claim next.kind is :text and story.pieces[at].separator == ""
   claim asked(next.depth, next.requests).lowest == next.depth
+  claim if asked(next.depth, next.requests).has_list_end {
+    story.pieces[at].gap == " " and not rules.begins_with_closing_mark(next.typed)
+  }
 }
 
 // An empty item can be left out, and the next text gets a separator in just the same cases. That

@@ -108,6 +108,7 @@ pub spec data Asked {
   depth: Int,  // How many lists are open after them.
   lowest: Int,  // How many of those have been open since before them, and so have text.
   has_new_item: Bool = false,  // Whether they begin an item in one that has text.
+  has_list_end: Bool = false,
   space: Gap = :nothing,  // The space that they ask for, apart from any stronger break.
   article_depth: Int? = none,  // The depth of the article that they leave waiting.
 }
@@ -136,6 +137,7 @@ pub spec fn Asked.then(self, request: u8) -> Asked {
       depth: @depth - 1,
       lowest: min(@lowest, @depth - 1),
       has_new_item: @has_new_item and not is_in_old_list,
+      has_list_end: true,
       space: if @space is :nothing { :nothing } else { :loose },
       article_depth: outer_article,
     }
@@ -196,13 +198,30 @@ pub spec fn begins_with_closing_mark(text: [u8]) -> Bool {
   words.char_at(text, 0) is some('.' | ',' | ';' | ':' | '!' | '?' | ')' | ']' | '”' | '…')
 }
 
-// An article that text follows is never dropped. It's a scrap of its own.
+// Whether an article would be left alone, if these requests and then this text came after it. A
+// clause's end reaches the writer as an empty list.
+pub spec fn strands_article(depth: Int, requests: [u8], text: [u8]) -> Bool {
+  asked(depth, requests).has_list_end
+    and (begins_with_closing_mark(text)
+      or strongest(depth, requests) is :line | :newline | :paragraph)
+}
+
+pub spec fn after_last_article(requests: [u8]) -> [u8] {
+  opaque
+
+  last = requests.last() else return []
+  if last == Code.article.byte { return [] }
+  after_last_article(requests[..requests.size - 1]) + [last]
+}
+
+// An article that text follows is dropped just if it would be left alone. Otherwise it's a scrap of
+// its own.
 pub spec fn keeps_articles(scrap: Scrap) -> Bool {
-  if scrap.kind is :text {
-    asked(scrap.depth, scrap.requests).article_depth is none
-  } else {
-    scrap.follows is not :article
-  }
+  if scrap.kind is not :text { return scrap.follows is not :article }
+  (scrap.follows is not :article or not strands_article(scrap.depth, scrap.requests, scrap.typed))
+    and if asked(scrap.depth, scrap.requests).article_depth is some(depth) {
+      strands_article(depth, after_last_article(scrap.requests), scrap.typed)
+    }
 }
 
 pub spec fn is_right(scrap: Scrap, piece: Piece) -> Bool {

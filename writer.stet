@@ -200,7 +200,7 @@ fn Writer.act_on(edit self, byte: u8) {
   proved require @is_sound() and not @is_after_article() and not rules.is_visible(byte)
   claim @is_sound() and @has_only_settled(old self, if ends_word { :word } else { :nothing })
   claim if ends_word { @held_article?.has_word != true }
-  claim @nesting() == Asked { ..(old self).nesting().then(byte), space: :nothing }
+  claim @nesting() == Asked { ..(old self).nesting().then(byte), has_list_end: false, space: :nothing }
   claim @whole_gap() == next_gap(old @whole_gap(), old @lists.depth(), byte)
   claim if @waiting_article is some(now) {
     if byte == Code.article.byte {

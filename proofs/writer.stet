@@ -45,7 +45,7 @@ spec fn Writer.is_after_article(self) -> Bool { rules.last_kind(@ledger.scraps) 
 // Whether the state sums up the requests that are waiting for text.
 pub spec fn Writer.has_heard(self) -> Bool {
   are_requests(@requests)
-    and @nesting() == Asked { ..@asked(), space: :nothing }
+    and @nesting() == Asked { ..@asked(), has_list_end: false, space: :nothing }
     and @has_ended(rules.ending_in(@first_depth(), @requests))
     and @whole_gap() == strongest(@first_depth(), @requests)
     and rules.last_kind(@ledger.scraps) == (if @has_text { Kind.text } else { Kind.end })

@@ -46,6 +46,37 @@ fn jumble_with_commas(edit rng: random.Rng) -> List<Token> {
   tokens
 }
 
+// This has little text, so that many of its lists, items and clauses print nothing.
+fn jumble_with_leftovers(edit rng: random.Rng) -> List<Token> {
+  scraps: List<List<Code>> = [
+    [:list],
+    [:item],
+    [:end_list],
+    [:list, :end_list],
+    [:item, :article],
+    [:article],
+    [:article],
+    [:clause, :list],
+    [:end_list, :end_clause],
+    [:sentence],
+    [:line],
+    [:paragraph],
+    [:italic],
+    [:end_italic],
+  ]
+  chars = "{model.closing_marks}{model.opening_marks},,bbee   \n\n\n".char_list()
+  var tokens = List<Token>()
+  for _ in 0..rng.below(30) {
+    if rng.below(3) == 0 {
+      tokens.push(:char(chars[rng.below(chars.size)]))
+    } else {
+      tokens += scraps[rng.below(scraps.size)].map(code => Token.code(code))
+    }
+  }
+
+  tokens
+}
+
 fn spelled(tokens: [Token]) -> Text {
   tokens
     .map(token => match token {
@@ -119,6 +150,16 @@ test "it agrees with the model on typed commas" (seed: u64, serial_comma: Bool) 
   var rng = random.new(seed), filter = with_options(4096, serial_comma)
   for _ in 0..10 {
     tokens = jumble_with_commas(edit rng)
+    expect_as_modeled(passage(edit filter, spelled(tokens)), tokens, serial_comma)
+  }
+
+  expect filter.guesses == 0
+}
+
+test "it agrees with the model around what prints nothing" (seed: u64, serial_comma: Bool) {
+  var rng = random.new(seed), filter = with_options(4096, serial_comma)
+  for _ in 0..30 {
+    tokens = jumble_with_leftovers(edit rng)
     expect_as_modeled(passage(edit filter, spelled(tokens)), tokens, serial_comma)
   }
 

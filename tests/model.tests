@@ -61,6 +61,10 @@ pub fn is_visible(token: Token) -> Bool { token is :char(_) and not is_one_of(to
 
 fn begins_word(token: Token) -> Bool { is_one_of(token, alphanumerics) }
 
+fn is_closing(token: Token) -> Bool { is_one_of(token, closing_marks + ",") }
+
+fn is_line_break(token: Token) -> Bool { token is :char('\n') | :code(:line | :paragraph) }
+
 // The bounds are the positions of a list's start, its item codes and its end.
 data ListSpan { word: Text, bounds: List<Int> }
 
@@ -77,10 +81,18 @@ fn lists_in(tokens: [Token]) -> List<ListSpan> {
   closed + open
 }
 
+fn has_list_end(lists: [ListSpan], from: Int, to: Int) -> Bool {
+  lists.any(list => from < list.bounds[list.bounds.size - 1] < to)
+}
+
 fn is_printed(tokens: [Token], lists: [ListSpan], at: Int) -> Bool {
   if tokens[at] is not :code(:article) { return is_visible(tokens[at]) }
   for next in at + 1..tokens.size {
-    if is_visible(tokens[next]) { return true }
+    if is_visible(tokens[next]) {
+      is_on_new_line = tokens[at..next].any(is_line_break)
+      return not (has_list_end(lists, at, next) and (is_closing(tokens[next]) or is_on_new_line))
+    }
+
     ends_its_item = lists.any(list => list.bounds[0] < at and list.bounds.has(next))
     if ends_its_item or tokens[next] is :code(:article) { return false }
   }
@@ -149,9 +161,7 @@ fn gap_between(
   positions = List.filled_by(between.size, at => before + 1 + at)
   space = positions.last_where(at => is_one_of(tokens[at], blanks) or is_stray_item(tokens, at))
     else return ""
-  is_before_list_end = lists.any(list => space < list.bounds[list.bounds.size - 1] < after)
-  if is_before_list_end
-      and (after == tokens.size or is_one_of(tokens[after], closing_marks + ",")) {
+  if has_list_end(lists, space, after) and (after == tokens.size or is_closing(tokens[after])) {
     ""
   } else {
     " "
