@@ -16,6 +16,7 @@ None.
 10. A stretch that's left out leaves no stray comma, lone article or doubled blank line.
 11. The commas that I type come out as commas.
 12. A list in which no item has a comma of its own is never joined by semicolons.
+13. A list or clause that prints nothing never leaves my article alone before a closing mark or at a line's end.
 
 ## Other rules
 - Fragments are UTF-8 text, so they're cut between characters.
@@ -23,7 +24,8 @@ None.
 - A tab or a carriage return asks for a space. Every other character that isn't a code passes through, and counts as visible text, even a no-break space or an unknown control byte.
 - A word begins at a letter or a numeral, and goes on through hyphens and apostrophes. Articles and capitals look past anything before that, and a number uses up a capital.
 - No space is added before an article, a sentence start or a list.
-- An article is dropped if another article, or the end of its item or passage, comes before any visible text. If only punctuation follows it, up to the next item or the passage's end, it's "a".
+- An article is dropped if another article, or the end of its item or passage, comes before any visible text. One that stays is "a" if only punctuation follows it, up to the next item or the passage's end.
+- The end of a list in a stretch that's left out doesn't drop an article, and nor does an end that's ignored.
 - A printed article ends the word before it, and a dropped one doesn't. If only punctuation comes between two articles, the first takes "a" as its word.
 - In choosing an article, invisible characters such as a soft hyphen are skipped, and all hyphens (-, U+2010, U+2011) are alike, as are ' and ’.
 - A whole-word exception also matches before a hyphen or an apostrophe. The longest match wins, and a whole word beats a prefix of the same length. An entry that isn't one word, or is listed for both articles, is refused. Spaces around an entry's word are ignored, and so is the dot that tells Turkish i from ı.

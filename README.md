@@ -51,6 +51,16 @@ In a string, `{Code.article}` gives the byte. Authors can also type the tags, wh
 
 Spaces and newlines are break requests too. Neighboring requests collapse into the strongest: a space, then a line, then a paragraph. Two typed newlines ask for a paragraph. To indent, or to draw a map, use no-break spaces (U+00A0).
 
+## When a list or a clause prints nothing
+An article is dropped if a list or a clause ends between it and the next visible text, and that text is a closing mark or is on a new line. The prose then reads as if the article weren't typed.
+
+| Typed | Prose |
+|-|-|
+| `You find [a][clause]sack of [list][end][/clause].` | You find. |
+| `You find [a][clause]sack of [list][end][/clause] owl.` | You find an owl. |
+
+Before any other text on the same line the article stays, since it may be that word's. If it belongs only to the clause, put it inside.
+
 ## Semicolons
 A list of three or more items is joined by semicolons once an item has a comma of its own. There's always one before the "and" or the "or", even with `serial_comma` off.
 

@@ -38,9 +38,16 @@ pub fn Gap.before(self, text: Str) -> Gap {
   }
 
   if self is not :loose { return self }
+  if is_closing(text) { :nothing } else { :space }
+}
+
+pub fn Gap.ends_line(self) -> Bool { self is :line | :newline | :paragraph }
+
+pub fn is_closing(text: Str) -> Bool {
+  claim result == begins_with_closing_mark(text)
+
   var rest = text
-  is_closing = rest.next_char() is some('.' | ',' | ';' | ':' | '!' | '?' | ')' | ']' | '”' | '…')
-  if is_closing { :nothing } else { :space }
+  rest.next_char() is some('.' | ',' | ';' | ':' | '!' | '?' | ')' | ']' | '”' | '…')
 }
 
 // The order in which a story's rules ask for their breaks makes no difference.

@@ -21,7 +21,8 @@ pub proof fn no_stray_comma(story: Ledger, at: Int) {
 }
 
 // An article is never all that's printed for an item: the author's text is next, in the same item.
-// If a list has begun and ended in between, that text is on the same line, and isn't a closing mark.
+// If a list has begun and ended in between, that text is on the same line, and isn't a closing
+// mark.
 pub proof fn no_lone_article(story: Ledger, at: Int) {
   require 0 < at < story.scraps.size and story.scraps[at - 1].kind is :article
 

@@ -109,7 +109,7 @@ pub spec data Asked {
   lowest: Int,  // How many of those have been open since before them, and so have text.
   has_new_item: Bool = false,  // Whether they begin an item in one that has text.
   has_list_end: Bool = false,
-  space: Gap = :nothing,  // The space that they ask for, apart from any stronger break.
+  space: Gap = :nothing,       // The space that they ask for, apart from any stronger break.
   article_depth: Int? = none,  // The depth of the article that they leave waiting.
 }
 

@@ -30,6 +30,7 @@ type WaitingArticle {
   gap: Gap,
   wants_capital: Bool,
   list_depth: Size,
+  is_before_list_end: Bool = false,  // Whether a list or a clause has ended since.
   requests_before: ProofOnly<List<u8>>,
 }
 
@@ -200,7 +201,8 @@ fn Writer.act_on(edit self, byte: u8) {
   proved require @is_sound() and not @is_after_article() and not rules.is_visible(byte)
   claim @is_sound() and @has_only_settled(old self, if ends_word { :word } else { :nothing })
   claim if ends_word { @held_article?.has_word != true }
-  claim @nesting() == Asked { ..(old self).nesting().then(byte), has_list_end: false, space: :nothing }
+  claim @nesting()
+    == Asked { ..(old self).nesting().then(byte), has_list_end: false, space: :nothing }
   claim @whole_gap() == next_gap(old @whole_gap(), old @lists.depth(), byte)
   claim if @waiting_article is some(now) {
     if byte == Code.article.byte {
@@ -243,7 +245,7 @@ fn Writer.obey(edit self, code: Code) {
     :end_list => if @lists.depth() > 0 {
       @end_item()
       @end_list()
-      @loosen_gap()
+      @note_list_end()
     }
     // The writer is never inside a clause, so these mean nothing to it.
     :clause | :end_clause | :if_none | :if_one | :if_many | :if_any => {}
@@ -257,9 +259,11 @@ fn Writer.request_gap(edit self, gap: Gap) {
   @gap = @gap.merge(gap)
 }
 
-fn Writer.loosen_gap(edit self) {
+fn Writer.note_list_end(edit self) {
   @gap = @gap.loosened()
-  if edit @waiting_article is some(article) { article.gap = article.gap.loosened() }
+  edit article = @waiting_article else return
+  article.gap = article.gap.loosened()
+  article.is_before_list_end = true
 }
 
 fn Writer.request_article(edit self) {
@@ -328,9 +332,16 @@ fn Writer.write_run(edit self, run: Str) {
   proved require @is_sound() and @has_heard() and is_run(run)
   claim @is_sound() and @has_heard() and @input() == old @input() + run.bytes
 
+  if @strands_article(run) { @drop_waiting_article() }
   if @lists.is_after_typed_comma() and @has_break_before(run) { @begin_semicolons() }
   @write_waiting_article()
   @write_text(run)
+}
+
+// Whether the waiting article was meant for a list or a clause that printed nothing. Before a word
+// on the same line, it's taken to be that word's.
+fn Writer.strands_article(self, run: Str) -> Bool {
+  @waiting_article?.is_before_list_end == true and (@gap.ends_line() or gaps.is_closing(run))
 }
 
 // Whether the requests give a break before this text, or before its article if it has one.

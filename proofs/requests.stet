@@ -45,13 +45,12 @@ pub spec fn is_split(depth: Int, before: [u8], requests: [u8]) -> Bool {
     and head.lowest == all.lowest
     and head.has_new_item == all.has_new_item
     and after_article(before, requests) == rules.after_last_article(requests)
-    and tail
-      == Asked {
-        depth: all.depth,
-        lowest: head.depth,
-        has_list_end: tail.has_list_end,
-        space: tail.space,
-      }
+    and tail == Asked {
+      depth: all.depth,
+      lowest: head.depth,
+      has_list_end: tail.has_list_end,
+      space: tail.space,
+    }
 }
 
 pub proof fn split_begins(depth: Int, before: [u8]) {
