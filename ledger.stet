@@ -91,7 +91,9 @@ pub spec fn Ledger.phrase(self) -> [u8] {
 }
 
 spec fn can_follow(earlier: [Scrap], scrap: Scrap) -> Bool {
-  scrap.follows == last_kind(earlier) and scrap.depth == depth_after(earlier)
+  scrap.follows == last_kind(earlier)
+    and scrap.follows_comma == rules.ends_with_comma(earlier)
+    and scrap.depth == depth_after(earlier)
 }
 
 pub spec fn Ledger.input(self) -> [u8] {

@@ -20,6 +20,12 @@ pub proof fn no_stray_comma(story: Ledger, at: Int) {
   new_item_needs_a_list(story.scraps[at].depth, story.scraps[at].requests)
 }
 
+// No comma or semicolon is ever added straight after a comma that the author typed.
+pub proof fn no_doubled_comma(story: Ledger, at: Int) {
+  require 0 < at < story.scraps.size and story.scraps[at - 1].typed.last() == ','
+  claim not story.pieces[at].separator.has(',') and not story.pieces[at].separator.has(';')
+}
+
 // An article is never all that's printed for an item: the author's text is next, in the same item.
 // If a list has begun and ended in between, that text is on the same line, and isn't a closing
 // mark.

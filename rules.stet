@@ -18,6 +18,7 @@ pub type Kind = text | article | end
 // A run of the author's text, an article or a passage's end, and the requests that come before it.
 pub spec data Scrap {
   follows: Kind,  // The kind of the scrap before this one.
+  follows_comma: Bool,  // Whether that one ends with a comma.
   depth: Int,     // How many lists are open where it begins.
   requests: List<u8>,
   kind: Kind,
@@ -25,6 +26,8 @@ pub spec data Scrap {
 }
 
 pub spec fn last_kind(scraps: [Scrap]) -> Kind { scraps.last()?.kind else :end }
+
+pub spec fn ends_with_comma(scraps: [Scrap]) -> Bool { scraps.last()?.typed.last() == ',' }
 
 pub spec fn depth_after(scraps: [Scrap]) -> Int {
   if scraps.last() is some(last) and last.kind is not :end {
@@ -80,6 +83,8 @@ pub spec fn is_separator(text: [u8]) -> Bool {
 }
 
 pub spec fn is_bare_separator(text: [u8]) -> Bool { text == "," or text == ";" }
+
+pub spec fn is_conjunction(text: [u8]) -> Bool { text == " and" or text == " or" }
 
 pub spec fn is_gap(text: [u8]) -> Bool {
   text == "" or text == " " or text == "\n" or text == "\n\n"
@@ -152,9 +157,16 @@ pub spec fn Scrap.begins_item(self) -> Bool {
 }
 
 // There's one separator between two items that have text, however many empty ones come between
-// them, and there's none anywhere else. An article only counts if text follows it in its item.
+// them, and there's none anywhere else. After a typed comma, it's a conjunction alone, or nothing.
+// An article only counts if text follows it in its item.
 pub spec fn joins_items(scrap: Scrap, piece: Piece) -> Bool {
-  (piece.separator != "") == scrap.begins_item()
+  is_separated = if scrap.begins_item() and scrap.follows_comma {
+    piece.separator == "" or is_conjunction(piece.separator)
+  } else {
+    (piece.separator != "") == scrap.begins_item()
+  }
+
+  is_separated
     and if scrap.follows is :article {
       not scrap.begins_item() and asked(scrap.depth, scrap.requests).lowest == scrap.depth
     }

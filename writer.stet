@@ -460,6 +460,7 @@ fn Writer.write_waiting_article(edit self) {
 fn Writer.record(edit self, kind: Kind, typed: ProofOnly<List<u8>>, piece: ProofOnly<Piece>) {
   spec scrap = Scrap {
     follows: rules.last_kind(old @ledger.scraps),
+    follows_comma: rules.ends_with_comma(old @ledger.scraps),
     depth: old @first_depth(),
     requests: old @requests,
     kind,

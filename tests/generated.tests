@@ -189,6 +189,22 @@ test "at any limit, typed commas stay commas, and change nothing but separators"
   }
 }
 
+// No jumble has a q, so one before each typed comma tells it from those that are added.
+test "at any limit, typed commas all come out, and no mark is added after one" (
+  seed: u64,
+  serial_comma: Bool,
+) {
+  var rng = random.new(seed)
+  for _ in 0..20 {
+    tokens = jumble_with_commas(edit rng)
+    text = spelled(clause_model.kept(tokens)).replace(",", "q,")
+    var filter = with_options(rng.below(24), serial_comma)
+    prose = passage(edit filter, text).text.lower_ascii()
+    expect prose.count("q,") == text.count("q,")
+    expect not prose.contains("q,,") and not prose.contains("q,;")
+  }
+}
+
 test "a small holding buffer costs no words, and every guess is counted" (
   seed: u64,
   serial_comma: Bool,

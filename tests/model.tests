@@ -128,6 +128,13 @@ fn separators_in(
     separators[starts[starts.size - 1]] = "; {list.word}"
   }
 
+  // A typed comma is the only mark after its item.
+  for start, separator in copy separators {
+    if printed.last_where(at => at < start) is some(last) and tokens[last] is :char(',') {
+      separators[start] = separator.trim_prefix(",").trim_prefix(";")
+    }
+  }
+
   separators
 }
 
