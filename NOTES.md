@@ -6,15 +6,15 @@ None.
 ## Rules that must always hold
 1. My words all come out, once each, in the order that I wrote them, apart from those in a stretch that a clause leaves out.
 2. Break requests that are next to each other give one break, the strongest. I never see a doubled blank line.
-3. An empty list item leaves no stray comma.
+3. The smoother adds no comma for an empty list item.
 4. "A" or "an" follows the next word that a reader sees, and my exceptions always win.
 5. Prose is only held back for an article's word, a list's latest item or a clause's count, and never more in all than the holding buffer's limit.
 6. It makes no difference where the engine cuts my text into fragments.
 7. Every style that begins also ends, and covers just the words that I put in it.
 8. No text can stop my story.
 9. Unless a guess is counted, a clause prints just the wording that fits the number of items that its list has with text.
-10. A stretch that's left out leaves no stray comma, lone article or doubled blank line.
-11. The commas that I type come out as commas.
+10. A stretch that's left out leaves no lone article, no doubled blank line, and no stray comma that the smoother added.
+11. The commas that I type all come out as commas, and the smoother never puts a comma or semicolon straight after one.
 12. A list in which no item has a comma of its own is never joined by semicolons.
 13. A list or clause that prints nothing never leaves my article alone before a closing mark or at a line's end.
 
@@ -32,7 +32,8 @@ None.
 - An item is empty if it has no visible text. The breaks, styles and sentence starts that it asks for still apply.
 - Text between a list's start and its first item code is an item.
 - A comma, a semicolon or a conjunction stays on the line of the item before it.
-- A list of three or more items that have text is joined by semicolons if an item has a comma of its own. They begin just before the first such item, since a whole list is never held, and there's always one before the "and" or "or".
+- A list of three or more items that have text is joined by semicolons if an item has a comma of its own. They begin just before the first such item, since a whole list is never held, and there's one before the "and" or "or", unless my comma is there.
+- An item also ends in my comma if an inner list's last item does. The mark that isn't added after it takes no room in the holding buffer.
 - An item's own comma is one that I typed in it, with a break next in the prose, and then more text in the same item. It counts only for the innermost list around it.
 - A no-break space after a comma isn't a break, and text in an inner list is more text in the outer item.
 - A separator that's guessed is a semicolon if its list is known by then to have an item with a comma of its own. It stays as it was guessed.

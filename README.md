@@ -61,8 +61,10 @@ An article is dropped if a list or a clause ends between it and the next visible
 
 Before any other text on the same line the article stays, since it may be that word's. If it belongs only to the clause, put it inside.
 
+A comma that you type is never removed, so `You rest, [clause]holding [list][end][/clause].` gives "You rest,." Put such a comma inside the clause: `You rest[clause], holding [list][end][/clause].`
+
 ## Semicolons
-A list of three or more items is joined by semicolons once an item has a comma of its own. There's always one before the "and" or the "or", even with `serial_comma` off.
+A list of three or more items is joined by semicolons once an item has a comma of its own. There's one before the "and" or the "or", even with `serial_comma` off.
 
 | Typed | Prose |
 |-|-|
@@ -74,6 +76,8 @@ A list of three or more items is joined by semicolons once an item has a comma o
 An item's own comma is one that you typed in it, with a space or another break next in the prose, and then more text in the same item. It counts only for the innermost list around it, and not at all if a clause leaves it out.
 
 Only a list's latest item is held, so the semicolons begin just before the first item that has such a comma. If that's the third or later, the earlier separators stay commas, as in "Oslo, Rome; and Paris, France". Put such an item first or second to get semicolons throughout.
+
+Where an item's text ends in a comma that you typed, that's the only mark after it, though any "and" or "or" is still added. So `[list]Alice, your aunt,[item]Bob, the cook[item][a]owl[end]` gives "Alice, your aunt, Bob, the cook; and an owl".
 
 ## Clauses
 A clause's wording follows the length of its list, so the engine needn't count.
@@ -102,7 +106,7 @@ A clause's wording follows the length of its list, so the engine needn't count.
 | `serial_comma` | true | "x, y, and z", or else "x, y and z" |
 | `hold_limit` | 4096 | The most bytes that are held back, for articles, lists and clauses together. `story.held()` gives how many are held now. |
 
-An article is held until its word ends, and a list's latest item (unless it's the first) until the next has text or the list ends. If that would pass the limit, the smoother guesses, and adds one to `story.guesses`. The article then goes by as much of its word as fits, and the item gets a plain comma, even if it turns out to be the last. That's a semicolon if the list is known by then to have an item with a comma of its own.
+An article is held until its word ends, and a list's latest item (unless it's the first) until the next has text or the list ends. If that would pass the limit, the smoother guesses, and adds one to `story.guesses`. The article then goes by as much of its word as fits, and the item gets a plain comma, even if it turns out to be the last. That's a semicolon if the list is known by then to have an item with a comma of its own, and nothing if the item before it ends in a comma.
 
 Text in a clause waits until it's known whether it, and all before it, is kept. Text that's known to be left out isn't held. Waiting text counts toward the same limit as it was typed, with a byte for each space and code. The six codes for clauses take no room, except for a byte for each list that one ends, and up to two for an inner clause's end. If a clause can't wait in the room that a held article or item leaves, it counts as many throughout, and that's one guess. So put a long stretch after the list, where it needn't wait.
 

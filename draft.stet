@@ -43,6 +43,13 @@ pub fn Draft.between(self, from: Size, to: Size) -> Str {
   @text[from - @start..to - @start]
 }
 
+pub fn Draft.byte_at(self, position: Size) -> u8 {
+  proved require @start <= position < @written.size
+  claim result == @written[position]
+
+  @text[position - @start]
+}
+
 pub fn Draft.add(edit self, text: Str) {
   claim @written == old @written + text.bytes
 
@@ -61,17 +68,17 @@ pub fn Draft.mark(edit self, edge: Edge, style: Style) {
   @marks.push(Mark { at: @end(), edge, style })
 }
 
-// Replaces an ASCII character that was written as a placeholder, and moves the marks after it.
-pub fn Draft.replace_byte(edit self, position: Size, text: Str) {
-  proved require @holds_ascii_at(position) and text.size > 0
-  claim @written == (old @written)[..position] + text.bytes + (old @written)[position + 1..]
+// Replaces a placeholder, which is one ASCII character or none, and moves the marks after it.
+pub fn Draft.replace(edit self, position: Size, size: Size, text: Str) {
+  proved require @holds_ascii_at(position) and size <= 1 and text.size > 0
+  claim @written == (old @written)[..position] + text.bytes + (old @written)[position + size..]
 
   at = position - @start
-  @text.replace_range(at, at + 1, text)
+  @text.replace_range(at, at + size, text)
   @written = proof_only(@released + @text.bytes)
   for index in reverse 0..@marks.size {
     if @marks[index].at <= position { break }
-    @marks[index].at += text.size - 1
+    @marks[index].at += text.size - size
   }
 }
 

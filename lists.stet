@@ -3,6 +3,9 @@
 // An item counts only once it has visible text. At that moment a comma is written before it, and
 // held. The comma stands if another item follows, and turns into the conjunction if the list ends.
 // Once an item has a comma of its own, its list's joining commas are written as semicolons.
+//
+// If the item before ends with a typed comma, none is written. Its position is still held, since
+// the conjunction may go there.
 
 import ./draft { Draft }
 
@@ -81,8 +84,9 @@ pub fn Lists.next_item(edit self) {
   @with_text = min(@with_text, @open.size - 1)
 }
 
-// Ends the innermost list. If it has a held comma, returns its position and what it turns into.
-pub fn Lists.end(edit self) -> (Size, Str)? {
+// Ends the innermost list. If it has a held comma, returns its position, the conjunction alone, and
+// what the comma turns into if it was written.
+pub fn Lists.end(edit self) -> (Size, Conjunction, Str)? {
   require @depth() > 0
   claim @is_ended_from(old self)
 
@@ -91,7 +95,7 @@ pub fn Lists.end(edit self) -> (Size, Str)? {
   if list.items < 2 { return none }
   comma = try @commas.pop_back()
   @levels = proof_only(@levels[..@commas.size])
-  (comma, list.last_separator(@serial_comma))
+  (comma, list.conjunction, list.last_separator(@serial_comma))
 }
 
 pub spec fn Lists.is_ended_from(self, before: Lists) -> Bool {
@@ -103,21 +107,26 @@ pub spec fn Lists.is_ended_from(self, before: Lists) -> Bool {
 // Whether visible text would now begin an item that isn't the first of its list.
 pub fn Lists.needs_comma(self) -> Bool { @with_text < @open.size and @open[@with_text].items > 0 }
 
+// Whether the latest text was in a list, and ends with a comma.
+pub fn Lists.ends_with_comma(self) -> Bool { @typed_comma_depth > 0 }
+
 // What would now be written before visible text.
 pub spec fn Lists.next_separator(self) -> [u8] {
-  if not @needs_comma() { return "" }
+  if not @needs_comma() or @ends_with_comma() { return "" }
   if @open[@with_text].has_own_comma { ";" } else { "," }
 }
 
 pub fn Lists.write_comma(edit self, edit draft: Draft) {
   require @needs_comma()
   proved require @has_commas_in(draft)
-  claim @has_commas_in(draft)
 
   if @open[@with_text].items >= 2 { @commas.pop_back() }  // The one before it stands.
   @levels = proof_only(@levels[..@commas.size] + [@with_text])
   @commas.push_back(draft.end())
-  if @open[@with_text].has_own_comma { draft.add(";") } else { draft.add(",") }
+  if not @ends_with_comma() {
+    if @open[@with_text].has_own_comma { draft.add(";") } else { draft.add(",") }
+  }
+
   @open[@with_text].count_item()
   @with_text += 1
 }

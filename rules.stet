@@ -17,9 +17,9 @@ pub type Kind = text | article | end
 
 // A run of the author's text, an article or a passage's end, and the requests that come before it.
 pub spec data Scrap {
-  follows: Kind,  // The kind of the scrap before this one.
+  follows: Kind,        // The kind of the scrap before this one.
   follows_comma: Bool,  // Whether that one ends with a comma.
-  depth: Int,     // How many lists are open where it begins.
+  depth: Int,           // How many lists are open where it begins.
   requests: List<u8>,
   kind: Kind,
   typed: List<u8>,

@@ -301,10 +301,18 @@ fn Writer.end_list(edit self) {
 
   @enforce_limit()
   spec levels = @lists.levels
-  (comma, conjunction) = @lists.end() else return
-  @draft.replace_byte(comma, conjunction)
-  @ledger = proof_only(@ledger.with_separator(comma, levels[levels.size - 1], conjunction))
-  if edit @held_article is some(article) { article.position += conjunction.size - 1 }
+  (comma, conjunction, separator) = @lists.end() else return
+  (size, text) = if @is_written(comma) { (1, separator) } else { (0, conjunction.plain) }
+  @draft.replace(comma, size, text)
+  @ledger = proof_only(@ledger.with_separator(comma, levels[levels.size - 1], text))
+  if edit @held_article is some(article) { article.position += text.size - size }
+}
+
+// Whether a held comma was written. If a typed one stands for it, its position has the gap.
+fn Writer.is_written(self, comma: Size) -> Bool {
+  proved require @draft.holds_ascii_at(comma)
+
+  @draft.byte_at(comma) is ',' | ';'
 }
 
 // Gives up the choices that hold back too much. This also runs before a comma is settled, or the
@@ -357,7 +365,8 @@ fn Writer.begin_semicolons(edit self) {
 
   @enforce_limit()
   comma = @lists.note_own_comma() else return
-  @draft.replace_byte(comma, ";")
+  if not @is_written(comma) { return }
+  @draft.replace(comma, 1, ";")
   @ledger = proof_only(@ledger.with_separator(comma, @lists.levels[@lists.levels.size - 1], ";"))
 }
 
@@ -547,8 +556,8 @@ fn Writer.settle_article(edit self, word_end: Size) {
 
   @ledger = proof_only(@ledger.with_article_settled(position, article))
   if article is :a { return }
-  is_capital = @draft.between(position, position + 1)[0] == 'A'
-  @draft.replace_byte(position, if is_capital { "An" } else { "an" })
+  is_capital = @draft.byte_at(position) == 'A'
+  @draft.replace(position, 1, if is_capital { "An" } else { "an" })
 }
 
 fn Writer.write_capitalized(edit self, text: Str) {

@@ -166,23 +166,26 @@ test "it agrees with the model around what prints nothing" (seed: u64, serial_co
   expect filter.guesses == 0
 }
 
-// A colon is read just like a comma, except that it never brings semicolons.
+// A colon is read just like a comma, except that it never brings semicolons, and gets a separator
+// after it at an item's end.
 test "at any limit, typed commas stay commas, and change nothing but separators" (seed: u64) {
   var rng = random.new(seed)
-  for _ in 0..20 {
+  for _ in 0..40 {
     tokens = jumble_with_commas(edit rng)
     limit = rng.below(24)
     var filter = with_options(limit, true), out = Prose {}
-    var twin = with_options(limit, true), with_colons = Prose {}
+    var twin = with_options(limit, true), with_colons = Prose {}, is_held_alike = true
     for token in tokens {
       filter.push(spelled([token]), edit out)
       twin.push(spelled([token]).replace(",", ":"), edit with_colons)
-      expect filter.held() == twin.held() and filter.guesses == twin.guesses
+      if filter.held() != twin.held() or filter.guesses != twin.guesses { is_held_alike = false }
     }
 
     filter.finish(edit out)
     twin.finish(edit with_colons)
     expect (out, filter.guesses) == in_one_push(tokens, limit)
+    if [":,", ": and", ": or"].any(ending => with_colons.text.contains(ending)) { continue }
+    expect is_held_alike
     expect out.text.replace(";", ",") == with_colons.text.replace(":", ",")
     expect out.marks == with_colons.marks
     for at, byte in with_colons.text.bytes { expect byte != ':' or out.text[at] == ',' }

@@ -45,8 +45,6 @@ test "a comma is an item's own if any break is next, and then any more of the it
 
 test "no other comma is" {
   (typed, item) = each(
-    ("w,", "w,"),
-    ("w, [a]", "w,"),
     ("“w,” x", "“w,” x"),
     ("w,\u{a0}x", "w,\u{a0}x"),
     ("w,[a] owl", "w,an owl"),
@@ -55,6 +53,10 @@ test "no other comma is" {
     ("w,[clause][none] [/clause]x", "w,x"),
   )
   expect smooth("[list]{typed}[item]y[item]z[end]") == "{item}, y, and z"
+}
+
+test "nor is one that ends its item" {
+  expect smooth("[list]{each("w,", "w, [a]")}[item]y[item]z[end]") == "w, y, and z"
 }
 
 test "a comma counts only for the innermost list around it, and an added one for none" {
