@@ -62,6 +62,42 @@ pub proof fn empty_item_changes_nothing(
   lists_stay_alike(depth, with_item, without, after)
 }
 
+// A new line that's asked for outside any empty item is never lost, once a passage has text.
+pub proof fn no_lost_break(story: Ledger, at: Int, request: Int) {
+  spec scrap = story.scraps[at]
+
+  require 0 <= at < story.scraps.size and 0 <= request < scrap.requests.size
+  require scrap.follows is not :end and is_firm_break(scrap.depth, scrap.requests, request)
+
+  claim story.pieces[at].gap.first() == '\n'
+
+  depth_is_not_negative(story, at)
+  firm_break_lasts(scrap.depth, scrap.requests, request, asked(scrap.depth, scrap.requests).depth)
+}
+
+// With no such request, a closing mark after the lists stays on the line of the text before it.
+pub proof fn no_stranded_mark(story: Ledger, at: Int) {
+  spec scrap = story.scraps[at]
+
+  require 0 <= at < story.scraps.size and scrap.kind is :text
+  require rules.begins_with_closing_mark(scrap.typed)
+  require asked(scrap.depth, scrap.requests).has_list_end
+    and asked(scrap.depth, scrap.requests).depth == 0
+  require every request in 0..scrap.requests.size {
+    not is_firm_break(scrap.depth, scrap.requests, request)
+  }
+
+  claim not story.pieces[at].gap.has('\n')
+
+  only_firm_breaks_last(scrap.depth, scrap.requests)
+}
+
+pub spec fn is_firm_break(depth: Int, requests: [u8], at: Int) -> Bool {
+  0 <= at < requests.size
+    and rules.line_break(requests[at]) is not :nothing
+    and asked(depth, requests[..at]).empty_depth() <= 0
+}
+
 // Whether a space or a newline only ever touches another as one blank line.
 pub spec fn is_tidy(prose: [u8]) -> Bool {
   every at in 1..prose.size {

@@ -122,6 +122,7 @@ pub spec fn asked(depth: Int, requests: [u8]) -> Asked {
   opaque
 
   claim result.space is :nothing | :loose | :space and result.lowest <= result.depth
+  claim depth < 0 or result.depth >= 0
 
   last = requests.last() else return Asked { depth, lowest: depth }
   asked(depth, requests[..requests.size - 1]).then(last)
@@ -149,6 +150,11 @@ pub spec fn Asked.then(self, request: u8) -> Asked {
     :space | :code(:item) => Asked { ..self, space: :space }
     else => self
   }
+}
+
+// If the innermost list is in an item that has no text so far, its depth, and otherwise 0.
+pub spec fn Asked.empty_depth(self) -> Int {
+  if @depth > @lowest or @has_new_item { @depth } else { 0 }
 }
 
 // Whether this is the first text of an item, in a list where an earlier item has text.
@@ -193,15 +199,57 @@ pub spec fn strongest(depth: Int, requests: [u8]) -> Gap {
   if requests.has(Code.line.byte) { :line } else { asked(depth, requests).space }
 }
 
-// All the breaks that are requested between two pieces of text give one, the strongest.
+pub spec fn line_break(request: u8) -> Gap {
+  match meanings[request] {
+    :newline => :newline
+    :code(:line) => :line
+    :code(:paragraph) => :paragraph
+    else => :nothing
+  }
+}
+
+// The strongest line break that isn't asked for by a trailing empty item, if only the first `open`
+// lists stay open from the end of the requests to the next text.
+pub spec fn lasting_break(depth: Int, requests: [u8], open: Int) -> Gap {
+  opaque
+
+  last = requests.last() else return :nothing
+  earlier = requests[..requests.size - 1]
+  before = asked(depth, earlier)
+  if last == Code.end_list.byte and before.depth > 0 {
+    return lasting_break(depth, earlier, min(open, before.depth - 1))
+  }
+
+  gap = lasting_break(depth, earlier, open)
+  if before.empty_depth() > open { gap } else { gap.merge(line_break(last)) }
+}
+
+// What requests come to if a list ends in them, and a closing mark is next.
+pub spec fn gap_before_mark(depth: Int, requests: [u8]) -> Gap {
+  all = asked(depth, requests)
+  lasting_break(depth, requests, all.depth)
+    .merge(if all.space is :space { :space } else { :nothing })
+}
+
+pub spec fn Scrap.gap(self) -> Gap {
+  if @kind is :text and asked(@depth, @requests).has_list_end and begins_with_closing_mark(@typed) {
+    gap_before_mark(@depth, @requests)
+  } else {
+    strongest(@depth, @requests)
+  }
+}
+
+// All the breaks that are requested between two pieces of text give one, the strongest. A closing
+// mark isn't parted from a list by a space at its end, or by the breaks of its trailing empty
+// items.
 pub spec fn collapses_breaks(scrap: Scrap, piece: Piece) -> Bool {
   if scrap.follows is :end { return piece.gap == "" }
   needs_space = scrap.begins_item() or scrap.follows is :article
-  piece.gap == match strongest(scrap.depth, scrap.requests) {
+  piece.gap == match scrap.gap() {
     :paragraph => "\n\n"
     :line | :newline => "\n"
     :space => " "
-    :loose if scrap.kind is not :end and not begins_with_closing_mark(scrap.typed) => " "
+    :loose if scrap.kind is not :end => " "
     :loose | :nothing => if needs_space { " " } else { "" }
   }
 }

@@ -53,6 +53,33 @@ proof fn new_item_needs_a_list(depth: Int, requests: [u8]) {
   if requests.size > 0 { new_item_needs_a_list(depth, requests[..requests.size - 1]) }
 }
 
+proof fn depth_is_not_negative(story: Ledger, at: Int) {
+  require 0 <= at < story.scraps.size
+  claim story.scraps[at].depth >= 0
+
+  if at > 0 { depth_is_not_negative(story, at - 1) }
+}
+
+proof fn firm_break_lasts(depth: Int, requests: [u8], at: Int, open: Int) {
+  require is_firm_break(depth, requests, at) and open >= 0
+  claim rules.lasting_break(depth, requests, open).ends_line()
+  claim rules.strongest(depth, requests).ends_line()
+
+  earlier = requests[..requests.size - 1]
+  one_more_request(depth, earlier, requests[earlier.size])
+  if at < earlier.size {
+    firm_break_lasts(depth, earlier, at, open)
+    firm_break_lasts(depth, earlier, at, max(0, min(open, asked(depth, earlier).depth - 1)))
+  }
+}
+
+proof fn only_firm_breaks_last(depth: Int, requests: [u8]) {
+  require every at in 0..requests.size { not is_firm_break(depth, requests, at) }
+  claim rules.lasting_break(depth, requests, 0) is :nothing
+
+  if requests.size > 0 { only_firm_breaks_last(depth, requests[..requests.size - 1]) }
+}
+
 pub spec fn is_list_code(byte: u8) -> Bool {
   codes.meanings[byte] is :code(:list | :choice | :item | :end_list)
 }

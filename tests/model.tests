@@ -85,6 +85,16 @@ fn has_list_end(lists: [ListSpan], from: Int, to: Int) -> Bool {
   lists.any(list => from < list.bounds[list.bounds.size - 1] < to)
 }
 
+// Whether a position is in an empty item that no item with text follows. An article is only printed
+// with some text of its item.
+fn is_in_trailing_item(tokens: [Token], lists: [ListSpan], at: Int) -> Bool {
+  lists.any(list => {
+    start = list.bounds.last_where(bound => bound < at) else return false
+    end = list.bounds[list.bounds.size - 1]
+    at < end and not tokens[start..end].any(is_visible)
+  })
+}
+
 fn is_printed(tokens: [Token], lists: [ListSpan], at: Int) -> Bool {
   if tokens[at] is not :code(:article) { return is_visible(tokens[at]) }
   for next in at + 1..tokens.size {
@@ -160,15 +170,18 @@ fn gap_between(
   after: Int,
   needs_space: Bool,
 ) -> Text {
-  between = tokens[before + 1..after]
+  is_before_mark = after < tokens.size and is_closing(tokens[after])
+  positions = List
+    .filled_by(after - before - 1, at => before + 1 + at)
+    .filter(at => not (is_before_mark and is_in_trailing_item(tokens, lists, at)))
+  between = positions.map(at => tokens[at])
   newlines = between.count(token => token is :char('\n'))
   if newlines > 1 or between.has(:code(:paragraph)) { return "\n\n" }
   if newlines == 1 or between.has(:code(:line)) { return "\n" }
   if needs_space { return " " }
-  positions = List.filled_by(between.size, at => before + 1 + at)
   space = positions.last_where(at => is_one_of(tokens[at], blanks) or is_stray_item(tokens, at))
     else return ""
-  if has_list_end(lists, space, after) and (after == tokens.size or is_closing(tokens[after])) {
+  if has_list_end(lists, space, after) and (after == tokens.size or is_before_mark) {
     ""
   } else {
     " "
@@ -211,7 +224,10 @@ fn is_stray_item(tokens: [Token], at: Int) -> Bool {
 fn begins_sentence(tokens: [Token], printed: [Int], at: Int) -> Bool {
   for before in reverse 0..at {
     token = tokens[before]
-    if token is :code(:sentence) { return true }
+    if token is :code(:sentence) and not is_in_trailing_item(tokens, lists_in(tokens), before) {
+      return true
+    }
+
     if begins_word(token) or (token is :code(:article) and printed.has(before)) { return false }
   }
 
