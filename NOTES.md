@@ -5,7 +5,7 @@ None.
 
 ## Rules that must always hold
 1. My words all come out, once each, in the order that I wrote them, apart from those in a stretch that a clause leaves out.
-2. Break requests that are next to each other give one break, the strongest. I never see a doubled blank line.
+2. Break requests that are next to each other give one break, the strongest, except that those from a list's trailing empty items are dropped before a closing mark. I never see a doubled blank line.
 3. The smoother adds no comma for an empty list item.
 4. "A" or "an" follows the next word that a reader sees, and my exceptions always win.
 5. Prose is only held back for an article's word, a list's latest item or a clause's count, and never more in all than the holding buffer's limit.
@@ -29,7 +29,9 @@ None.
 - A printed article ends the word before it, and a dropped one doesn't. If only punctuation comes between two articles, the first takes "a" as its word.
 - In choosing an article, invisible characters such as a soft hyphen are skipped, and all hyphens (-, U+2010, U+2011) are alike, as are ' and ’.
 - A whole-word exception also matches before a hyphen or an apostrophe. The longest match wins, and a whole word beats a prefix of the same length. An entry that isn't one word, or is listed for both articles, is refused. Spaces around an entry's word are ignored, and so is the dot that tells Turkish i from ı.
-- An item is empty if it has no visible text. The breaks, styles and sentence starts that it asks for still apply.
+- An item is empty if it has no visible text. The breaks, styles and sentence starts that it asks for still apply, apart from what README.md says of trailing empty items.
+- Each list has its own trailing empty items, even an inner one whose outer list goes on, and all the items of a list with no text are trailing.
+- A joining comma isn't the closing mark that drops a trailing item's break, since the break comes after it. An article that's printed before the mark keeps the break too.
 - Text between a list's start and its first item code is an item.
 - A comma, a semicolon or a conjunction stays on the line of the item before it.
 - A list of three or more items that have text is joined by semicolons if an item has a comma of its own. They begin just before the first such item, since a whole list is never held, and there's one before the "and" or "or", unless my comma is there.

@@ -61,6 +61,13 @@ An article is dropped if a list or a clause ends between it and the next visible
 
 Before any other text on the same line the article stays, since it may be that word's. If it belongs only to the clause, put it inside.
 
+A list's trailing empty items are those that no item with text follows, such as hidden things at its end. A capital that they ask for lapses, and their breaks are dropped if a closing mark comes next. Their styles still apply, and so does whatever was asked for elsewhere.
+
+| Typed | Prose |
+|-|-|
+| `You see [list]tea[item][cap][a][end] here.` | You see tea here. |
+| `You have [list]tea[item][line][end].` | You have tea. |
+
 A comma that you type is never removed, so `You rest, [clause]holding [list][end][/clause].` gives "You rest,." Put such a comma inside the clause: `You rest[clause], holding [list][end][/clause].`
 
 ## Semicolons

@@ -5,7 +5,7 @@ import ./rules { begins_with_closing_mark }
 
 pub table Gap | strength: Int | text: Str {
   nothing     | 0             | ""
-  loose       | 1             | ""  // A space from inside a list's end. It's printed only if `before` says so.
+  loose       | 1             | ""  // A space from inside a list's end. It's printed only before text.
   space       | 2             | " "
   line        | 3             | "\n"
   newline     | 3             | "\n"  // One typed newline, which a second turns into a paragraph break.
@@ -28,17 +28,6 @@ pub fn Gap.merge(self, request: Gap) -> Gap {
 // space after it mustn't push away a full stop.
 pub fn Gap.loosened(self) -> Gap {
   if self is :space { :loose } else { self }
-}
-
-// Returns the gap to print before some visible text.
-pub fn Gap.before(self, text: Str) -> Gap {
-  claim self is :loose or result == self
-  claim if self is :loose {
-    result == if begins_with_closing_mark(text) { Gap.nothing } else { Gap.space }
-  }
-
-  if self is not :loose { return self }
-  if is_closing(text) { :nothing } else { :space }
 }
 
 pub fn Gap.ends_line(self) -> Bool { self is :line | :newline | :paragraph }

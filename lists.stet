@@ -70,6 +70,11 @@ pub fn Lists.new(serial_comma: Bool) -> Lists { Lists { serial_comma } }
 
 pub fn Lists.depth(self) -> Size { @open.size }
 
+// If the innermost list is in an item that has no text so far, returns its depth, and otherwise 0.
+pub fn Lists.empty_depth(self) -> Size {
+  if @with_text < @open.size { @open.size } else { 0 }
+}
+
 pub fn Lists.begin(edit self, conjunction: Conjunction) {
   claim @started() == old @started() and @needs_comma() == old @needs_comma()
 

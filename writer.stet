@@ -22,13 +22,14 @@ import ./rules {
 }
 import ./runs
 import ./styles { Styles }
+import ./trailing { LastingBreaks, Wish }
 import ./words
 
 // An article isn't written until visible text follows it, since an article alone would make an
 // empty list item count. This is what had been requested before it.
 type WaitingArticle {
   gap: Gap,
-  wants_capital: Bool,
+  capital: Wish,
   list_depth: Size,
   is_before_list_end: Bool = false,  // Whether a list or a clause has ended since.
   requests_before: ProofOnly<List<u8>>,
@@ -43,7 +44,8 @@ pub type Writer {
   draft: Draft = Draft.new(),
   has_text: Bool = false,  // Whether this passage has anything visible yet.
   gap: Gap = :nothing,
-  wants_capital: Bool = false,
+  lasting: LastingBreaks = LastingBreaks.new(),  // These are from both sides of a waiting article.
+  capital: Wish = Wish.unmade(),
   styles: Styles = Styles.new(),
   lists: Lists,
   english: English,
@@ -86,7 +88,7 @@ pub fn Writer.finish(edit self, edit out: Prose) {
   @styles.finish(edit @draft)
   @write_last_gap()
   proof no_requests(0)
-  @wants_capital = false
+  @capital = Wish.unmade()
   @draft.release(@draft.end(), edit out)
 }
 
@@ -119,6 +121,7 @@ fn Writer.write_last_gap(edit self) {
   @record(:end, proof_only([passage_end]), proof_only(Piece { separator: "", gap, shown: "" }))
   @has_text = false
   @gap = :nothing
+  @lasting = LastingBreaks.new()
 }
 
 pub fn Writer.held(self) -> Size { @draft.size() }
@@ -228,7 +231,7 @@ fn Writer.obey(edit self, code: Code) {
 
   match code {
     :article => @request_article()
-    :sentence => @wants_capital = true
+    :sentence => @capital.make(@lists.empty_depth())
     :line => @request_gap(:line)
     :paragraph => @request_gap(:paragraph)
     :italic => @styles.turn_on(:italic)
@@ -244,8 +247,8 @@ fn Writer.obey(edit self, code: Code) {
     :item => if @lists.depth() > 0 { @end_item() } else { @request_gap(:space) }
     :end_list => if @lists.depth() > 0 {
       @end_item()
-      @end_list()
       @note_list_end()
+      @end_list()
     }
     // The writer is never inside a clause, so these mean nothing to it.
     :clause | :end_clause | :if_none | :if_one | :if_many | :if_any => {}
@@ -257,10 +260,14 @@ fn Writer.request_gap(edit self, gap: Gap) {
 
   @end_word()
   @gap = @gap.merge(gap)
+  @lasting.request(gap, @lists.empty_depth())
 }
 
+// Call this just before the innermost list ends.
 fn Writer.note_list_end(edit self) {
   @gap = @gap.loosened()
+  @lasting.end_list(@lists.depth())
+  @capital.end_list(@lists.depth())
   edit article = @waiting_article else return
   article.gap = article.gap.loosened()
   article.is_before_list_end = true
@@ -271,7 +278,7 @@ fn Writer.request_article(edit self) {
   @styles.reserve()
   @waiting_article = WaitingArticle {
     gap: replace(edit @gap, :nothing),
-    wants_capital: replace(edit @wants_capital, false),
+    capital: replace(edit @capital, Wish.unmade()),
     list_depth: @lists.depth(),
     requests_before: @requests,
   }
@@ -281,7 +288,7 @@ fn Writer.request_article(edit self) {
 fn Writer.drop_waiting_article(edit self) {
   article = @waiting_article.take() else return
   @gap = @gap.merge(article.gap)
-  @wants_capital = @wants_capital or article.wants_capital
+  if article.capital.depth is some(depth) { @capital.make(depth) }
   @styles.end_reserved(edit @draft)
 }
 
@@ -354,7 +361,13 @@ fn Writer.strands_article(self, run: Str) -> Bool {
 
 // Whether the requests give a break before this text, or before its article if it has one.
 fn Writer.has_break_before(self, run: Str) -> Bool {
-  (@waiting_article?.gap else @gap.before(run)) is not :nothing
+  (@waiting_article?.gap else @gap_for(run)) is not :nothing
+}
+
+// What the requests come to, if this text is next in the prose.
+fn Writer.gap_for(self, next: Str) -> Gap {
+  if @lasting.has_list_end and gaps.is_closing(next) { return @lasting.strongest() }
+  if @gap is :loose { :space } else { @gap }
 }
 
 // Only the comma before this item can still change, since a list's earlier ones aren't held.
@@ -387,7 +400,7 @@ fn Writer.write_text(edit self, run: Str) {
     prove article.is_waiting_after(@ledger.phrase() + piece.gap)
   }
 
-  if @wants_capital { @write_capitalized(run) } else { @draft.add(run) }
+  if @capital.is_made() { @write_capitalized(run) } else { @draft.add(run) }
   @record(
     :text,
     proof_only(run.bytes),
@@ -429,16 +442,18 @@ fn Writer.write_separator(edit self, next: Str) -> ProofOnly<Piece> {
     }
   }
 
+  var wanted = @gap_for(next)
   if @lists.needs_comma() {
     @lists.write_comma(edit @draft)
-    @gap = @gap.merge(:space)
+    wanted = wanted.merge(:space)
   }
 
   @lists.note_text(next)
-  gap = if @has_text { @gap.before(next).text } else { "" }
+  gap = if @has_text { wanted.text } else { "" }
   @draft.add(gap)
   @has_text = true
   @gap = :nothing
+  @lasting = LastingBreaks.new()
   proof_only(Piece { separator: (old @lists).next_separator(), gap, shown: "" })
 }
 
@@ -449,7 +464,7 @@ fn Writer.write_waiting_article(edit self) {
   article = @waiting_article.take() else return
   gap_after = replace(edit @gap, article.gap)
   @requests = article.requests_before
-  text = if article.wants_capital { "A" } else { "a" }
+  text = if article.capital.is_made() { "A" } else { "a" }
   @end_word()
   @settle_before_comma()
   piece = @write_separator(text)
@@ -568,7 +583,11 @@ fn Writer.write_capitalized(edit self, text: Str) {
   start = words.start(text)
   @draft.add(text[..start])
   var rest = text[start..]
-  first = rest.next_char() else return
+  first = rest.next_char() else {
+    @capital.make(0)  // It goes on waiting, but the item that asked for it is no longer trailing.
+    return
+  }
+
   @draft.add_char(unicode.title_char(first))
   @draft.add(rest)
 
@@ -579,5 +598,5 @@ fn Writer.write_capitalized(edit self, text: Str) {
     start,
     unicode.title_char(first),
   )
-  @wants_capital = false
+  @capital = Wish.unmade()
 }

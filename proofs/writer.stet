@@ -96,6 +96,6 @@ spec fn Writer.first_depth(self) -> Int { rules.depth_after(@ledger.scraps) }
 spec fn Writer.asked(self) -> Asked { asked(@first_depth(), @requests) }
 
 spec fn Writer.gap_before(self, next: Str) -> [u8] {
-  gap = if @lists.needs_comma() { @gap.merge(:space) } else { @gap }
-  if @has_text { gap.before(next).text } else { "" }
+  gap = if @lists.needs_comma() { @gap_for(next).merge(:space) } else { @gap_for(next) }
+  if @has_text { gap.text } else { "" }
 }
