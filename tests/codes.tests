@@ -1,7 +1,7 @@
 // Authors' saved texts hold these bytes, so they're written out here as README.md gives them.
 
 import smoother { Code, Smoother, expand_tags }
-import ./helpers { passage, shown }
+import ./helpers { passage, shown, surely }
 
 const documented: List<(Code, Text, Text)> = [
   (:article, "\u{1}", "[a]"),
@@ -51,4 +51,11 @@ test "every other ASCII byte is a break or passes through" {
     expected = if char is "\t" | "\r" { " " } else { char }
     expect passage(edit filter, "x{char}y").text == "x{expected}y"
   }
+}
+
+test "[bracket] is a plain bracket that begins no tag" {
+  expect surely("Press [bracket]i] for inventory, or [bracket]a] to attack.")
+    == "Press [i] for inventory, or [a] to attack."
+  expect surely("[bracket]bracket]") == "[bracket]"
+  expect surely("[[cap]saved.]") == "[Saved.]"
 }
