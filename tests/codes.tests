@@ -1,5 +1,6 @@
 // Authors' saved texts hold these bytes, so they're written out here as README.md gives them.
 
+import random
 import smoother { Code, Smoother, expand_tags }
 import ./helpers { passage, shown, surely }
 
@@ -58,4 +59,22 @@ test "[bracket] is a plain bracket that begins no tag" {
     == "Press [i] for inventory, or [a] to attack."
   expect surely("[bracket]bracket]") == "[bracket]"
   expect surely("[[cap]saved.]") == "[Saved.]"
+}
+
+// Names and brackets are drawn apart, so the text has whole tags, broken ones and nested ones.
+test "any text can be typed, with [bracket] for each of its brackets, between any tags" (
+  seed: u64,
+) {
+  scraps = ["[", "[", "]", "]", "bracket", "[bracket]", " "]
+    + documented.map(row => row.2)
+    + documented.map(row => copy row.2[1..])
+  var rng = random.new(seed), typed = "", expected = ""
+  for _ in 0..rng.below(8) {
+    text = List.filled_by(rng.below(8), _ => scraps[rng.below(scraps.size)]).join("")
+    (_, byte, tag) = documented[rng.below(documented.size)]
+    typed += text.replace("[", "[bracket]") + tag
+    expected += text + byte
+  }
+
+  expect expand_tags(typed) == expected
 }
