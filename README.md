@@ -49,6 +49,8 @@ In a string, `{Code.article}` gives the byte. Authors can also type the tags, wh
 | `if_many` | 18 | `[many]` | For two or more |
 | `if_any` | 19 | `[any]` | For one or more |
 
+One more tag, `[bracket]`, has no byte. It stands for a plain "[" that never begins a tag, so `Press [bracket]i] for inventory` gives "Press [i] for inventory". Expand a text only once, or that bracket would be read again.
+
 Spaces and newlines are break requests too. Neighboring requests collapse into the strongest: a space, then a line, then a paragraph. Two typed newlines ask for a paragraph. To indent, or to draw a map, use no-break spaces (U+00A0).
 
 ## When a list or a clause prints nothing

@@ -23,12 +23,13 @@ pub type Article = exceptions.Article
 pub type Exceptions = exceptions.Exceptions
 pub type InvalidException = exceptions.InvalidException
 
-// Replaces each tag, such as [para], with its control byte, and leaves other brackets alone. A tag
-// has to be whole, so use this on what an author typed, before it's cut into fragments.
+// Replaces each tag, such as [para], with its control byte, and [bracket] with a plain "[". It
+// leaves other brackets alone. A tag has to be whole, so use this once on what an author typed,
+// before it's cut into fragments.
 pub fn expand_tags(typed: Str) -> Text {
   var text: Text = typed
   for code in Code.all { text = text.replace(code.tag, "{code}") }
-  text
+  text.replace("[bracket]", "[")  // This comes last, so that its bracket can't begin a tag.
 }
 
 pub data Options {
