@@ -23,6 +23,12 @@ test "a space at the end of a list parts words, but doesn't come before punctuat
   expect smooth("[list]tea[end] ...") == "tea ..."
 }
 
+test "that goes for a closing quote or brace, and for a clause's end" {
+  expect surely("‘Take [list]tea [item]jam [end]’") == "‘Take tea and jam’"
+  expect surely("\{A box [clause]of [list][end][/clause]}") == "\{A box}"
+  expect surely("Say [clause][list][end][/clause]\"hello\"") == "Say \"hello\""
+}
+
 test "each closing mark drops that space" {
   mark = each(".", ",", ";", ":", "!", "?", ")", "]", "”", "…")
   expect smooth("[list]tea [end]{mark}") == "tea{mark}"
