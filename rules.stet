@@ -255,7 +255,8 @@ pub spec fn collapses_breaks(scrap: Scrap, piece: Piece) -> Bool {
 }
 
 pub spec fn begins_with_closing_mark(text: [u8]) -> Bool {
-  words.char_at(text, 0) is some('.' | ',' | ';' | ':' | '!' | '?' | ')' | ']' | '”' | '…')
+  words.char_at(text, 0)
+    is some('.' | ',' | ';' | ':' | '!' | '?' | ')' | ']' | '}' | '”' | '’' | '…')
 }
 
 // Whether an article would be left alone, if these requests and then this text came after it. A

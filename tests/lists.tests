@@ -29,16 +29,20 @@ test "that goes for a closing quote or brace, and for a clause's end" {
   expect surely("Say [clause][list][end][/clause]\"hello\"") == "Say \"hello\""
 }
 
-test "each closing mark drops that space" {
-  mark = each(".", ",", ";", ":", "!", "?", ")", "]", "”", "…")
+test "each closing mark drops that space, a lone article and a trailing item's break" {
+  mark = each(".", ",", ";", ":", "!", "?", ")", "]", "}", "”", "’", "…")
   expect smooth("[list]tea [end]{mark}") == "tea{mark}"
   expect smooth("[list]tea [end] {mark}") == "tea {mark}"
   expect smooth("[list]tea[line][end]{mark}") == "tea\n{mark}"
+  expect smooth("tea [a][clause][/clause]{mark}") == "tea{mark}"
+  expect smooth("[list]tea[item][line][end]{mark}") == "tea{mark}"
 }
 
-test "no other mark drops it" {
-  for mark in "\"#$%&'(*+-/<=>@[\\^_`\{|}~7x“‘’—«¿é".chars {
+test "no other mark drops them" {
+  for mark in "\"#$%&'(*+-/<=>@[\\^_`\{|~7x“‘—«¿é".chars {
     expect smooth("[list]tea [end]{mark}") == "tea {mark}"
+    expect smooth("tea [a][clause][/clause]{mark}").starts_with("tea a")
+    expect smooth("[list]tea[item][line][end]{mark}") == "tea\n{mark}"
   }
 }
 

@@ -8,7 +8,7 @@ pub type Token = char(Char) | code(Code)
 
 pub const alphanumerics = "bexé38"
 pub const joiners = "-'’"
-pub const closing_marks = ".?”"
+pub const closing_marks = ".?”’}"
 pub const opening_marks = "“("
 pub const blanks = " \t\r\n"
 
