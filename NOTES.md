@@ -1,7 +1,7 @@
 # Notes
 
 ## Open questions
-None.
+- May a break still end an article's word when a ’ then drops that break? Since ’ is a closing mark, `[a][list]L [end]’amour` gives "an L’amour", with the article for "L", where `[a]L’amour` gives "a L’amour". Rule 4 below would have them alike, but that means holding every article past the space after its word, to see what's next, and rule 14 forbids it. So the ’ is taken for a closing quote, and not for part of the word. It only shows after a single letter, or with an exception that has an apostrophe in it.
 
 ## Rules that must always hold
 1. My words all come out, once each, in the order that I wrote them, apart from those in a stretch that a clause leaves out.
@@ -17,6 +17,7 @@ None.
 11. The commas that I type all come out as commas, and the smoother never puts a comma or semicolon straight after one.
 12. A list in which no item has a comma of its own is never joined by semicolons.
 13. A list or clause that prints nothing never leaves my article alone before a closing mark or at a line's end.
+14. Prose comes out promptly, wherever fragments are cut. No text waits to see whether a closing mark is next.
 
 ## Other rules
 - Fragments are UTF-8 text, so they're cut between characters.
@@ -39,7 +40,6 @@ None.
 - An item's own comma is one that I typed in it, with a break next in the prose, and then more text in the same item. It counts only for the innermost list around it.
 - A no-break space after a comma isn't a break, and text in an inner list is more text in the outer item.
 - A separator that's guessed is a semicolon if its list is known by then to have an item with a comma of its own. It stays as it was guessed.
-- A space just before a list's end is dropped if the passage's end comes next, or one of these closing marks: `. , ; : ! ? ) ] ” …`
 - Outside a list, an item code asks for a space. An end with no list or style to end is ignored.
 - A style that's turned on twice takes two ends. A style's span is never empty, and never begins or ends with a break. If two overlap, the inner one ends with the outer, and begins again at the next text.
 - A clause's end drops the space before it in the same cases as `[end]`, whatever ended the clause. So `[clause]> ` at a passage's end prints ">".

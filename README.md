@@ -53,6 +53,11 @@ One more tag, `[bracket]`, has no byte. It stands for a plain "[" that never beg
 
 Spaces and newlines are break requests too. Neighboring requests collapse into the strongest: a space, then a line, then a paragraph. Two typed newlines ask for a paragraph. To indent, or to draw a map, use no-break spaces (U+00A0).
 
+## Closing marks
+The closing marks are `. , ; : ! ? ) ] } ” ’ …`. A space just before a list's or a clause's end is dropped if one of them is next, or the passage's end. So `‘Take [list]tea [item]jam [end]’` gives "‘Take tea and jam’".
+
+This has two limits. A straight quote may open or close, so it isn't a closing mark, and keeps the space. And a word that begins with a closing mark, such as ".45" or "’tis", is taken for one, here and in the rules below.
+
 ## When a list or a clause prints nothing
 An article is dropped if a list or a clause ends between it and the next visible text, and that text is a closing mark or is on a new line. The prose then reads as if the article weren't typed.
 
@@ -106,7 +111,7 @@ A clause's wording follows the length of its list, so the engine needn't count.
 - A stretch that fits the count reads as if typed plainly. Any other is left out as if never typed, with its codes.
 - Clauses nest, and an item has text only if some is kept.
 - A switch, or the clause's end, ends any list begun in that stretch. An `[item]` or `[end]` of a list around the clause ends the clause first, and so does a passage's end. Outside a clause, switches and `[/clause]` are ignored.
-- A space just before a clause's end is dropped if closing punctuation or the passage's end is next, as at a list's end, even when nothing in the clause is kept.
+- A space just before a clause's end is dropped if a closing mark or the passage's end is next, as at a list's end, even when nothing in the clause is kept.
 
 ## Options
 | Option | Default | |

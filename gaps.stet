@@ -36,7 +36,7 @@ pub fn is_closing(text: Str) -> Bool {
   claim result == begins_with_closing_mark(text)
 
   var rest = text
-  rest.next_char() is some('.' | ',' | ';' | ':' | '!' | '?' | ')' | ']' | '”' | '…')
+  rest.next_char() is some('.' | ',' | ';' | ':' | '!' | '?' | ')' | ']' | '}' | '”' | '’' | '…')
 }
 
 // The order in which a story's rules ask for their breaks makes no difference.

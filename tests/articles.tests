@@ -101,6 +101,14 @@ test "a dropped article doesn't cut a word short" {
   expect smooth("[a]herb[list][item][a][end]alist", options) == "an herbalist"
 }
 
+// See the open question in NOTES.md.
+test "a break ends its word, even if a closing quote then drops the break" {
+  var filter = Smoother.new()
+  expect say(edit filter, "‘Press [a][list]L ") == "‘Press an L"
+  expect say(edit filter, "[end]’") == "’"
+  expect smooth("[a][list]L [end]’amour, [a]L’amour") == "an L’amour, a L’amour"
+}
+
 test "an article doesn't take its word from the next item" {
   expect smooth("[list][a]???[item]egg[end]") == "a ??? and egg"
 }
