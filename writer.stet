@@ -255,7 +255,7 @@ fn Writer.obey(edit self, code: Code) {
   }
 }
 
-fn Writer.request_gap(edit self, gap: Gap) {
+inline fn Writer.request_gap(edit self, gap: Gap) {
   proved require @is_sound() and not @is_after_article()
 
   @end_word()
@@ -365,7 +365,7 @@ fn Writer.has_break_before(self, run: Str) -> Bool {
 }
 
 // What the requests come to, if this text is next in the prose.
-fn Writer.gap_for(self, next: Str) -> Gap {
+inline fn Writer.gap_for(self, next: Str) -> Gap {
   if @lasting.has_list_end and gaps.is_closing(next) { return @lasting.strongest() }
   if @gap is :loose { :space } else { @gap }
 }
@@ -383,7 +383,7 @@ fn Writer.begin_semicolons(edit self) {
   @ledger = proof_only(@ledger.with_separator(comma, @lists.levels[@lists.levels.size - 1], ";"))
 }
 
-fn Writer.write_text(edit self, run: Str) {
+inline fn Writer.write_text(edit self, run: Str) {
   proved require @is_sound() and @is_ready_for_text() and is_run(run)
   claim @is_sound() and @has_heard() and @input() == old @input() + run.bytes
 
