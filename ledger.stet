@@ -119,7 +119,8 @@ spec fn offset(pieces: [Piece], at: Int) -> Int {
   printed(pieces[..at]).size
 }
 
-// Whether a position has the comma or semicolon before the latest item of the list at this level.
+// Whether a position has the comma or semicolon before the latest item of the list at this level,
+// or is where it would be if a typed comma didn't stand for it.
 pub spec fn Ledger.has_comma_at(self, position: Int, level: Int) -> Bool {
   opaque
 
@@ -129,9 +130,12 @@ pub spec fn Ledger.has_comma_at(self, position: Int, level: Int) -> Bool {
 }
 
 spec fn is_comma(pieces: [Piece], at: Int, position: Int) -> Bool {
-  0 <= at < pieces.size
-    and is_bare_separator(pieces[at].separator)
-    and offset(pieces, at) == position
+  0 <= at < pieces.size and may_be_joined(pieces[at]) and offset(pieces, at) == position
+}
+
+// Whether a piece has a place for a conjunction, and none yet.
+pub spec fn may_be_joined(piece: Piece) -> Bool {
+  (piece.separator == "" or is_bare_separator(piece.separator)) and piece.gap != ""
 }
 
 pub spec fn Ledger.article_position(self) -> Int? { offset(@pieces, try @held_article + 1) - 1 }

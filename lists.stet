@@ -113,7 +113,7 @@ pub spec fn Lists.is_ended_from(self, before: Lists) -> Bool {
 pub fn Lists.needs_comma(self) -> Bool { @with_text < @open.size and @open[@with_text].items > 0 }
 
 // Whether the latest text was in a list, and ends with a comma.
-pub fn Lists.ends_with_comma(self) -> Bool { @typed_comma_depth > 0 }
+pub spec fn Lists.ends_with_comma(self) -> Bool { @typed_comma_depth > 0 }
 
 // What would now be written before visible text.
 pub spec fn Lists.next_separator(self) -> [u8] {
@@ -128,7 +128,7 @@ pub fn Lists.write_comma(edit self, edit draft: Draft) {
   if @open[@with_text].items >= 2 { @commas.pop_back() }  // The one before it stands.
   @levels = proof_only(@levels[..@commas.size] + [@with_text])
   @commas.push_back(draft.end())
-  if not @ends_with_comma() {
+  if @typed_comma_depth == 0 {
     if @open[@with_text].has_own_comma { draft.add(";") } else { draft.add(",") }
   }
 

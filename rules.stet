@@ -122,7 +122,8 @@ pub spec fn asked(depth: Int, requests: [u8]) -> Asked {
   opaque
 
   claim result.space is :nothing | :loose | :space and result.lowest <= result.depth
-  claim depth < 0 or result.depth >= 0
+  claim depth < 0 or result.lowest >= 0
+  claim result.lowest <= depth and (not result.has_new_item or result.lowest > 0)
 
   last = requests.last() else return Asked { depth, lowest: depth }
   asked(depth, requests[..requests.size - 1]).then(last)

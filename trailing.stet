@@ -3,7 +3,12 @@
 // An empty item turns out to be trailing if its list ends before any more text. So each request is
 // kept with its `Lists.empty_depth`, and the end of the list at that depth takes it back.
 
+part proofs/trailing
+
+import ./codes
 import ./gaps { Gap }
+import ./proofs/requests { next_gap, one_more_request }
+import ./rules { Asked, asked, gap_before_mark, lasting_break }
 
 // One kind of request. If it's been made more than once, the least depth is the one that counts.
 pub type Wish { pub readonly depth: Size? = none }

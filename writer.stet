@@ -13,7 +13,8 @@ import ./ledger { Ledger, Setup, phrase_is_the_rest }
 import ./limits { out_of_room }
 import ./lists { Lists }
 import ./proofs/requests {
-  after_article, is_split, next_gap, no_requests, one_more_request, split_begins, split_goes_on,
+  after_article, is_split, next_gap, no_break_is_made_up, no_requests, one_more_request,
+  split_begins, split_goes_on, split_is_at_last_article,
 }
 import ./proofs/scanning { blanks_have_no_word, cutting_after_word, words_join }
 import ./prose { Prose }
@@ -22,7 +23,7 @@ import ./rules {
 }
 import ./runs
 import ./styles { Styles }
-import ./trailing { LastingBreaks, Wish }
+import ./trailing { LastingBreaks, Wish, none_lasts, one_more_break, strongest_lasts }
 import ./words
 
 // An article isn't written until visible text follows it, since an article alone would make an
@@ -70,6 +71,7 @@ pub spec fn Writer.is_unsettled_at(self, position: Int) -> Bool {
 }
 
 pub fn Writer.new(take exceptions: Exceptions, serial_comma: Bool, hold_limit: Size) -> Writer {
+  proof none_lasts(0)
   english = English.new(exceptions)
   empty: ProofOnly<Ledger> = proof_only(Ledger.empty(Setup { english, hold_limit }))
   Writer { hold_limit, lists: Lists.new(serial_comma), english, ledger: empty }
@@ -88,6 +90,7 @@ pub fn Writer.finish(edit self, edit out: Prose) {
   @styles.finish(edit @draft)
   @write_last_gap()
   proof no_requests(0)
+  proof none_lasts(0)
   @capital = Wish.unmade()
   @draft.release(@draft.end(), edit out)
 }
@@ -114,7 +117,7 @@ fn Writer.write_last_gap(edit self) {
   proved require @held_article is none and @lists.held_commas().size == 0
   claim @is_sound() and @ledger.promised is :nothing and rules.last_kind(@ledger.scraps) is :end
   claim @input() == old @input() + [passage_end] and @requests == ""
-  claim not @has_text and @gap is :nothing
+  claim not @has_text and @gap is :nothing and @lasting == LastingBreaks.new()
 
   gap = if @has_text { @gap.text } else { "" }
   @draft.add(gap)
@@ -187,6 +190,7 @@ fn Writer.read_request(edit self, byte: u8) {
 
   proof {
     one_more_request(@first_depth(), @requests, byte)
+    one_more_break(@lasting, @first_depth(), @requests, byte)
     no_requests(@lists.depth())
     split_begins(@first_depth(), @requests)
     if @waiting_article is some(article) {
@@ -207,13 +211,19 @@ fn Writer.act_on(edit self, byte: u8) {
   claim @nesting()
     == Asked { ..(old self).nesting().then(byte), has_list_end: false, space: :nothing }
   claim @whole_gap() == next_gap(old @whole_gap(), old @lists.depth(), byte)
+  claim @lasting == (old @lasting).then(byte, old @nesting())
   claim if @waiting_article is some(now) {
     if byte == Code.article.byte {
-      now.requests_before == @requests and now.gap == old @whole_gap() and @gap is :nothing
+      now.requests_before == @requests
+        and now.gap == old @whole_gap()
+        and @gap is :nothing
+        and not now.is_before_list_end
     } else {
       old @waiting_article is some(was)
         and now.requests_before == was.requests_before
         and (now.gap == was.gap or now.gap == was.gap.loosened())
+        and now.is_before_list_end
+          == (was.is_before_list_end or @lists.depth() < old @lists.depth())
         and @gap == next_gap(old @gap, old @lists.depth(), byte)
     }
   }
@@ -311,7 +321,7 @@ fn Writer.end_list(edit self) {
   (comma, conjunction, separator) = @lists.end() else return
   (size, text) = if @is_written(comma) { (1, separator) } else { (0, conjunction.plain) }
   @draft.replace(comma, size, text)
-  @ledger = proof_only(@ledger.with_separator(comma, levels[levels.size - 1], text))
+  @ledger = proof_only(@ledger.with_separator(comma, size, levels[levels.size - 1], text))
   if edit @held_article is some(article) { article.position += text.size - size }
 }
 
@@ -347,10 +357,29 @@ fn Writer.write_run(edit self, run: Str) {
   proved require @is_sound() and @has_heard() and is_run(run)
   claim @is_sound() and @has_heard() and @input() == old @input() + run.bytes
 
-  if @strands_article(run) { @drop_waiting_article() }
+  @drop_stranded_article(run)
   if @lists.is_after_typed_comma() and @has_break_before(run) { @begin_semicolons() }
-  @write_waiting_article()
+  if @waiting_article is not none { @write_waiting_article() }
   @write_text(run)
+}
+
+fn Writer.drop_stranded_article(edit self, run: Str) {
+  proved require @is_sound() and @has_heard()
+  claim @is_sound() and @input() == old @input()
+  claim if @waiting_article is none {
+    @is_ready_for_text() and @agrees_on(run)
+  } else {
+    @has_heard() and not @strands_article(run)
+  }
+
+  proof {
+    strongest_lasts(@lasting, @first_depth(), @requests, @lists.depth())
+    if @waiting_article is some(article) {
+      split_is_at_last_article(@first_depth(), article.requests_before, @requests)
+    }
+  }
+
+  if @strands_article(run) { @drop_waiting_article() }
 }
 
 // Whether the waiting article was meant for a list or a clause that printed nothing. Before a word
@@ -373,28 +402,33 @@ inline fn Writer.gap_for(self, next: Str) -> Gap {
 // Only the comma before this item can still change, since a list's earlier ones aren't held.
 fn Writer.begin_semicolons(edit self) {
   require @lists.is_after_typed_comma()
-  proved require @is_sound() and @has_heard()
-  claim @is_sound() and @has_heard() and @input() == old @input()
+  proved require @is_sound() and not @is_after_article()
+  claim @is_sound() and @has_only_settled(old self, :nothing) and @input() == old @input()
+  claim @nesting() == old @nesting()
 
   @enforce_limit()
   comma = @lists.note_own_comma() else return
   if not @is_written(comma) { return }
   @draft.replace(comma, 1, ";")
-  @ledger = proof_only(@ledger.with_separator(comma, @lists.levels[@lists.levels.size - 1], ";"))
+  @ledger = proof_only(@ledger.with_separator(comma, 1, @lists.levels[@lists.levels.size - 1], ";"))
 }
 
 inline fn Writer.write_text(edit self, run: Str) {
-  proved require @is_sound() and @is_ready_for_text() and is_run(run)
+  proved require @is_sound() and @is_ready_for_text() and @agrees_on(run) and is_run(run)
   claim @is_sound() and @has_heard() and @input() == old @input() + run.bytes
 
   proof no_requests(@lists.depth())
+  proof none_lasts(@lists.depth())
+  proof no_break_is_made_up(@first_depth(), @requests, @lists.depth())
   @settle_before_comma()
   piece = @write_separator(run)
   @styles.begin(edit @draft)
   start = @draft.end()
   proof if @held_article is some(article) {
     phrase_is_the_rest(@ledger)
+    prove piece.separator == "" and rules.is_gap(piece.gap)
     prove @draft.written[article.position + 1..] == @ledger.phrase() + piece.gap
+    prove not article.has_word or piece.gap == ""
     blanks_have_no_word(piece.gap)
     words_join(@ledger.phrase(), piece.gap)
     prove article.is_waiting_after(@ledger.phrase() + piece.gap)
@@ -424,21 +458,22 @@ fn Writer.settle_before_comma(edit self) {
 
 // Writes the comma and the gap that come before some visible text, and returns them.
 fn Writer.write_separator(edit self, next: Str) -> ProofOnly<Piece> {
-  proved require @lists.has_commas_in(@draft)
+  proved require @lists.has_commas_in(@draft) and (@has_text or not @lists.needs_comma())
   claim @lists.has_commas_in(@draft)
   claim result.separator == (old @lists).next_separator()
   claim result.gap == (old self).gap_before(next)
   claim @lists.depth() == @lists.started() == old @lists.depth() and not @lists.needs_comma()
-  claim @has_text and @gap is :nothing
+  claim @has_text and @gap is :nothing and @lasting == LastingBreaks.new()
+  claim @lists.depth() == 0 or @lists.ends_with_comma() == (next.bytes.last() == ',')
   claim @draft.written == old @draft.written + result.separator + result.gap
   claim every at, comma in @lists.held_commas() {
     level = @lists.levels[at]
-    if result.separator != "" and at == @lists.levels.size - 1 {
+    if old @lists.needs_comma() and at == @lists.levels.size - 1 {
       comma == old @draft.written.size and level == old @lists.started() - 1
     } else {
       (old @lists).held_commas().get(at) == comma
         and (old @lists).levels.get(at) == level
-        and level < old @lists.started() - result.separator.size
+        and level < old @lists.started() - if old @lists.needs_comma() { 1 } else { 0 }
     }
   }
 
@@ -458,10 +493,13 @@ fn Writer.write_separator(edit self, next: Str) -> ProofOnly<Piece> {
 }
 
 fn Writer.write_waiting_article(edit self) {
-  proved require @is_sound() and @has_heard()
+  proved require @is_sound() and @has_heard() and @waiting_article is not none
   claim @is_sound() and @is_ready_for_text() and @input() == old @input()
+  claim @is_after_article() and not @lasting.has_list_end and @asked().article_depth is none
+  claim @asked().has_list_end == old @waiting_article?.is_before_list_end
+  claim strongest(@first_depth(), @requests) == old @gap
 
-  article = @waiting_article.take() else return
+  article = @waiting_article.take() else never
   gap_after = replace(edit @gap, article.gap)
   @requests = article.requests_before
   text = if article.capital.is_made() { "A" } else { "a" }

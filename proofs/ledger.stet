@@ -42,7 +42,7 @@ pub spec fn Ledger.with_piece(self, scrap: Scrap, piece: Piece) -> Ledger {
     }
   }
 
-  claim if is_bare_separator(piece.separator) {
+  claim if scrap.begins_item() and may_be_joined(piece) {
     result.has_comma_at(@output().size, rules.asked(scrap.depth, scrap.requests).lowest - 1)
   }
 
@@ -64,16 +64,22 @@ pub spec fn Ledger.with_piece(self, scrap: Scrap, piece: Piece) -> Ledger {
   Ledger { ..self, scraps: @scraps + [scrap], pieces: @pieces + [piece], promised: :nothing }
 }
 
-pub spec fn Ledger.with_separator(self, comma: Int, level: Int, text: [u8]) -> Ledger {
+pub spec fn Ledger.with_separator(self, comma: Int, size: Int, level: Int, text: [u8]) -> Ledger {
   opaque
 
-  require @has_comma_at(comma, level) and is_separator(text)
+  require @has_comma_at(comma, level)
+  require if @output().get(comma) is some(',' | ';') {
+    size == 1 and is_separator(text)
+  } else {
+    size == 0 and rules.is_conjunction(text)
+  }
+
   claim identical(result.setup, @setup) and result.promised == @promised
   claim result.held_article == @held_article and result.phrase() == @phrase()
   claim result.scraps == @scraps and result.input() == @input()
-  claim is_replaced(@output(), comma, text, result.output())
+  claim is_replaced(@output(), comma, size, text, result.output())
   claim if @article_position() is some(article) {
-    article <= comma or result.article_position() == article + text.size - 1
+    article <= comma or result.article_position() == article + text.size - size
   } else {
     result.article_position() is none
   }
@@ -84,9 +90,13 @@ pub spec fn Ledger.with_separator(self, comma: Int, level: Int, text: [u8]) -> L
 
   claim if is_bare_separator(text) { result.has_comma_at(comma, level) }
 
-  at = range_list(0, @pieces.size).first_where(each => is_comma(@pieces, each, comma)) else never
+  at = range_list(0, @pieces.size).first_where(each => {
+    is_comma(@pieces, each, comma) and rules.begins_latest_item(@scraps, each, level)
+  }) else never
+
   piece = Piece { ..@pieces[at], separator: text }
   replacing(@pieces, at, piece)
+  prove @pieces[at].separator.size == size
   choices_outlast_change(self, at, piece, @promised)
   if @held_article is some(held) {
     end = phrase_end(@scraps, held)
@@ -122,7 +132,7 @@ pub spec fn Ledger.with_article_held(self) -> Ledger {
 
   // Each comma is inside its own piece, and so comes before the article.
   prove every at, piece in @pieces {
-    if is_bare_separator(piece.separator) { offset(@pieces, at) < @output().size - 1 }
+    if may_be_joined(piece) { offset(@pieces, at) < @output().size - 1 }
   } by {
     splitting(@pieces, at)
     moving(@pieces, @pieces.size - 1, @pieces[@pieces.size - 1], at + 1)
@@ -146,6 +156,7 @@ pub spec fn Ledger.with_article_settled(self, position: Int, article: Article) -
     is_replaced(
       @output(),
       position,
+      1,
       if @output().get(position) == 'A' { "An" } else { "an" },
       result.output(),
     )
@@ -179,8 +190,10 @@ pub spec fn Ledger.promise_to_settle(self) -> Ending {
   }
 }
 
-pub spec fn is_replaced(before: [u8], position: Int, text: [u8], after: [u8]) -> Bool {
-  0 <= position < before.size and after == before[..position] + text + before[position + 1..]
+pub spec fn is_replaced(before: [u8], position: Int, size: Int, text: [u8], after: [u8]) -> Bool {
+  0 <= position < before.size
+    and 0 <= size <= 1
+    and after == before[..position] + text + before[position + size..]
 }
 
 proof fn appending(pieces: [Piece], piece: Piece) {

@@ -47,7 +47,6 @@ proof fn capital_is_solid(typed: [u8], shown: [u8], at: Int, capital: Char) {
 }
 
 proof fn new_item_needs_a_list(depth: Int, requests: [u8]) {
-  claim asked(depth, requests).lowest <= depth
   claim if asked(depth, requests).has_new_item { depth > 0 and requests.has(Code.item.byte) }
 
   if requests.size > 0 { new_item_needs_a_list(depth, requests[..requests.size - 1]) }

@@ -14,6 +14,20 @@ pub proof fn one_more_request(depth: Int, requests: [u8], byte: u8) {
     == next_gap(strongest(depth, requests), asked(depth, requests).depth, byte)
 }
 
+pub proof fn no_break_is_made_up(depth: Int, requests: [u8], open: Int) {
+  claim if strongest(depth, requests) is :nothing {
+    rules.lasting_break(depth, requests, open) is :nothing
+      and asked(depth, requests).space is :nothing
+  }
+
+  if requests.last() is some(last) {
+    earlier = requests[..requests.size - 1]
+    one_more_request(depth, earlier, last)
+    no_break_is_made_up(depth, earlier, open)
+    no_break_is_made_up(depth, earlier, min(open, asked(depth, earlier).depth - 1))
+  }
+}
+
 pub spec fn next_gap(gap: Gap, depth: Int, request: u8) -> Gap {
   match codes.meanings[request] {
     :space => gap.merge(:space)
@@ -53,6 +67,11 @@ pub spec fn is_split(depth: Int, before: [u8], requests: [u8]) -> Bool {
     }
 }
 
+pub proof fn split_is_at_last_article(depth: Int, before: [u8], requests: [u8]) {
+  require is_split(depth, before, requests)
+  claim after_article(before, requests) == rules.after_last_article(requests)
+}
+
 pub proof fn split_begins(depth: Int, before: [u8]) {
   claim is_split(depth, before, before + [Code.article.byte])
   claim after_article(before, before + [Code.article.byte]) == []
@@ -68,6 +87,8 @@ pub proof fn split_goes_on(depth: Int, before: [u8], requests: [u8], byte: u8) {
   claim all.article_depth == article_depth
   claim strongest(article_depth, after_article(before, requests + [byte]))
     == next_gap(strongest(article_depth, after), all.depth, byte)
+  claim asked(article_depth, after_article(before, requests + [byte])).has_list_end
+    == (asked(article_depth, after).has_list_end or all.then(byte).depth < all.depth)
   claim if byte != Code.article.byte and all.then(byte).article_depth is not none {
     is_split(depth, before, requests + [byte])
   }

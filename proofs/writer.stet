@@ -48,8 +48,15 @@ pub spec fn Writer.has_heard(self) -> Bool {
     and @nesting() == Asked { ..@asked(), has_list_end: false, space: :nothing }
     and @has_ended(rules.ending_in(@first_depth(), @requests))
     and @whole_gap() == strongest(@first_depth(), @requests)
+    and @lasting.sums_up(@first_depth(), @requests)
+    and @knows_of_comma()
     and rules.last_kind(@ledger.scraps) == (if @has_text { Kind.text } else { Kind.end })
     and if @waiting_article is some(article) { article.splits(@first_depth(), @requests, @gap) }
+}
+
+// Whether the lists know if the last text ends with a comma, wherever a separator could follow it.
+spec fn Writer.knows_of_comma(self) -> Bool {
+  @lists.started() == 0 or @lists.ends_with_comma() == rules.ends_with_comma(@ledger.scraps)
 }
 
 spec fn Writer.nesting(self) -> Asked {
@@ -70,6 +77,8 @@ spec fn WaitingArticle.splits(self, depth: Int, requests: [u8], gap_after: Gap) 
   is_split(depth, @requests_before, requests)
     and asked(depth, requests).article_depth == Int(@list_depth)
     and (@gap == gap_before or @gap == gap_before.loosened())
+    and @is_before_list_end
+      == asked(@list_depth, after_article(@requests_before, requests)).has_list_end
     and gap_after == strongest(@list_depth, after_article(@requests_before, requests))
 }
 
@@ -87,8 +96,22 @@ spec fn Writer.is_ready_for_text(self) -> Bool {
     and (not @is_after_article() or all.lowest == @first_depth())
     and (not all.has_new_item or @lists.started() == all.lowest)
     and (every level in @lists.levels { level < all.lowest })
-    and all.article_depth is none
+    and @knows_of_comma()
     and @waiting_article is none
+}
+
+// Whether the state has what the rules give before this text: its article, and a closing mark's
+// gap.
+spec fn Writer.agrees_on(self, run: Str) -> Bool {
+  (not @is_after_article() or not rules.strands_article(@first_depth(), @requests, run.bytes))
+    and (if @asked().article_depth is some(depth) {
+      rules.strands_article(depth, rules.after_last_article(@requests), run.bytes)
+    })
+    and if rules.begins_with_closing_mark(run.bytes) {
+      @lasting.has_list_end == @asked().has_list_end
+        and (not @lasting.has_list_end
+          or @lasting.strongest() == rules.gap_before_mark(@first_depth(), @requests))
+    }
 }
 
 spec fn Writer.first_depth(self) -> Int { rules.depth_after(@ledger.scraps) }
