@@ -42,7 +42,7 @@
 - A separator that's guessed is a semicolon if its list is known by then to have an item with a comma of its own. It stays as it was guessed.
 - Outside a list, an item code asks for a space. An end with no list or style to end is ignored.
 - A style that's turned on twice takes two ends. A style's span is never empty, and never begins or ends with a break. If two overlap, the inner one ends with the outer, and begins again at the next text.
-- A clause's end drops the space before it in the same cases as `[end]`, whatever ended the clause. So `[clause]> ` at a passage's end prints ">".
+- A clause's end drops the space or the article before it in the same cases as `[end]`, whatever ended the clause. So `[clause]> ` at a passage's end prints ">".
 - An item or end code of a list around a clause ends the clause even from a stretch that's left out. With no list open at all, neither code ends a clause.
 - When waiting text doesn't fit beside a held comma or article, it's the clause that's guessed. Of nested clauses, the outermost that's keeping anything waiting is guessed first, and the next only if there's still no room.
 - An item that holds an unsettled clause counts as soon as that clause has text both for none and for many, since some is then sure to be kept.

@@ -131,12 +131,13 @@ The rules below are proved of the text that `push` and `finish` give out, for an
 
 They share one gap, which is clauses. Text passes through the clauses first, and the rules are proved of whatever those let through. Until a passage has a `[clause]`, that's proved to be everything. From the start of the fragment that has one to the passage's end, it's only tested that the right text gets through, even text outside the clause.
 
-- **Your words all come out, once each and in order.** The only change to them is a capital, and all that's added is articles, list separators and breaks. Which letter gets a capital is only tested.
-- **Neighboring breaks give one, the strongest.** The prose never has a doubled blank line or space, or a space at either end of a line. Breaks before a passage's first text are dropped. So is a space at a list's end, if closing punctuation or the passage's end is next.
-- **An empty item leaves no comma.** There's one separator between two items that have text, and none anywhere else. An article alone doesn't count as text. Whether a separator reads ",", ";", "and" or "or" is only tested, and that includes `serial_comma` and the rules for semicolons.
-- **"A" or "an" is chosen by the whole of the next word, and your exceptions win.** If any entries match that word, the best match gives the article. Otherwise the built-in rules do. The choice is only tested if the word doesn't fit within `hold_limit`, or if another article, the next item or the passage's end comes before any word.
+- **Your words all come out, once each and in order.** The only change to them is a capital, and all that's added is articles, list separators and breaks. Which letter gets a capital, and when one lapses, are only tested.
+- **Neighboring breaks give one, the strongest.** The prose never has a doubled blank line or space, or a space at either end of a line. Breaks before a passage's first text are dropped. So is a space at a list's end, if a closing mark or the passage's end is next. Before a closing mark, the breaks of trailing empty items are dropped too, and the strongest of the rest is kept.
+- **An empty item leaves no comma.** There's one separator between two items that have text, and none anywhere else. After a comma that you typed, it's a conjunction alone or nothing, and never a comma or a semicolon. An article alone doesn't count as text. Whether a separator reads ",", ";", "and" or "or" is only tested, and that includes `serial_comma`, the rules for semicolons, and whether a conjunction follows your comma.
+- **A list's end never leaves an article alone** before a closing mark or at a line's end. Any other article is printed if text follows it in its item, with no other article between. That a clause's end does the same is only tested.
+- **"A" or "an" is chosen by the whole of the next word, and your exceptions win.** If any entries match that word, the best match gives the article. Otherwise the built-in rules do. Any break that you ask for ends the word, even one that's dropped before ’. The choice is only tested if the word doesn't fit within `hold_limit`, or if another article, the next item or the passage's end comes before any word.
 - **No more than `hold_limit` bytes are held after `push`, and none after `finish`.** That counts what waits in clauses.
-- **Nothing is lost, and nothing is held without a reason.** Whatever hasn't come out is being held, apart from breaks and articles that no text has followed yet. Unless it's waiting in a clause, held text begins at an article whose word hasn't ended, or at the separator before an open list's latest item. That a separator is never guessed too soon, and the count in `guesses`, are only tested.
+- **Nothing is lost, and nothing is held without a reason.** Whatever hasn't come out is being held, apart from breaks and articles that no text has followed yet. Unless it's waiting in a clause, held text begins at an article whose word hasn't ended, or at the place of the separator before an open list's latest item. That a separator is never guessed too soon, and the count in `guesses`, are only tested.
 - **No text makes `push` or `finish` hang or panic,** with or without clauses, unless memory runs out or the smoother stops with "more text than it can count". That stop is set at 2^55 bytes (36 petabytes), a figure that the proof doesn't check.
 - **Marks are in order and between characters,** as `render` requires.
 
@@ -148,7 +149,7 @@ Also only tested: `expand_tags`, that marks nest and cover the right words, and 
 
 `stet add` reports two calls of `panic`. One is for the stop above, or for 4 GB of exceptions, and the other checks the built-in exceptions during the build.
 
-To read the proofs, start with the claims in smoother.stet. They tie the input and the output to a ledger (ledger.stet), which only takes prose that keeps the rules in rules.stet. proved.stet shows that those rule out stray commas and doubled breaks. It also shows that some text follows each article in its item, though that may be just a full stop or the next paragraph. exceptions.stet has the claims on matching, and wording.stet has those on a clause's stretches. The lemmas are in proofs/.
+To read the proofs, start with the claims in smoother.stet. They tie the input and the output to a ledger (ledger.stet), which only takes prose that keeps the rules in rules.stet. proved.stet shows that those rule out stray or doubled commas, doubled or lost breaks, and a closing mark that empty items push onto a new line. It also shows that some text follows each article in its item. Unless a list ends in between, that may be just a full stop or the next paragraph. exceptions.stet has the claims on matching, and wording.stet has those on a clause's stretches. The lemmas are in proofs/.
 
 ## Speed
 bench/main.stet times 32 MB of each kind of text. On one server core, plain description runs at about 6 GB/s, text that's dense with codes at 250 MB/s, and a mix in 24-byte scraps at 350 MB/s. The slowest that it tries, endlessly nested lists a byte at a time, runs at 15 MB/s. Text that's all clauses runs at about a quarter of the speed of other text that's dense with codes.
