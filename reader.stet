@@ -75,7 +75,11 @@ fn Reader.read_from_clause(edit self, text: Str, edit out: Prose) {
   var at = 0
   while at < text.size {
     invariant @is_sound() and @goes_on_from(old self)
+
+    // Prose that's released along the way all goes to `out`.
     invariant grow_alike(old @writer.output(), @writer.output(), old out.text, out.text)
+
+    // Each pass begins at a whole character, in a clause or at the start of one.
     invariant text.is_boundary(at)
     invariant at == text.size or @clauses.depth() > 0 or text[at] == Code.clause.byte
 

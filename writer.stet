@@ -71,7 +71,6 @@ pub spec fn Writer.is_unsettled_at(self, position: Int) -> Bool {
 }
 
 pub fn Writer.new(take exceptions: Exceptions, serial_comma: Bool, hold_limit: Size) -> Writer {
-  proof none_lasts(0)
   english = English.new(exceptions)
   empty: ProofOnly<Ledger> = proof_only(Ledger.empty(Setup { english, hold_limit }))
   Writer { hold_limit, lists: Lists.new(serial_comma), english, ledger: empty }

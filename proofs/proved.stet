@@ -13,6 +13,8 @@ proof fn tidy_so_far(story: Ledger, count: Int) {
   if count > 0 {
     last = story.pieces[count - 1]
     tidy_so_far(story, count - 1)
+
+    // A separator never comes after a break.
     if last.separator != "" { no_stray_comma(story, count - 1) }
     shown_is_tidy(story.scraps[count - 1], last)
   }

@@ -52,12 +52,9 @@ pub proof fn one_more_break(lasting: LastingBreaks, depth: Int, requests: [u8], 
   } by {
     if byte == codes.Code.end_list.byte and before.depth > 0 {
       outer = min(open, before.depth - 1)
-      prove lasting.line_break(outer) == lasting_break(depth, requests, outer)
       prove next.line_break(open) == lasting.line_break(outer)
-      prove lasting_break(depth, requests + [byte], open) == lasting_break(depth, requests, outer)
     } else {
       gap = lasting.line_break(open)
-      prove gap == lasting_break(depth, requests, open)
       prove next.line_break(open)
         == if before.empty_depth() > open { gap } else { gap.merge(rules.line_break(byte)) }
     }
