@@ -101,7 +101,6 @@ test "a dropped article doesn't cut a word short" {
   expect smooth("[a]herb[list][item][a][end]alist", options) == "an herbalist"
 }
 
-// See the open question in NOTES.md.
 test "a break ends its word, even if a closing quote then drops the break" {
   var filter = Smoother.new()
   expect say(edit filter, "‘Press [a][list]L ") == "‘Press an L"
