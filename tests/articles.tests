@@ -45,6 +45,13 @@ test "the author's exceptions win" {
     == "a Oaxacan a hour an h<italic>erb</italic>"
 }
 
+test "spaces around an exception's word are ignored, but its star has to come last" {
+  (entry, expected) = each((" herb ", "an herb, a herbal"), (" herb *", "an herb, an herbal"))
+  options = Options { exceptions: Exceptions.new(an: [entry]) }
+  expect surely("[a]herb, [a]herbal", options) == expected
+  expect Exceptions.new(an: ["herb* "]) fails :not_a_word("herb* ")
+}
+
 test "an exception wins whichever hyphen was typed" {
   options = Options { exceptions: Exceptions.new(a: [each("m-monster", "m\u{2011}monster")]) }
   expect smooth("[a]m\u{2011}monster!", options) == "a m\u{2011}monster!"
@@ -92,6 +99,11 @@ test "any other article stays" {
     == "a .45 pistol"
   expect surely("[a][list][item][line]owl[end]") == "an\nowl"
   expect surely("[a][clause]sack of [list][end][none].45 pistol[/clause]") == "a .45 pistol"
+}
+
+test "an article with no name stays before a full stop, and looks past it for a word" {
+  expect surely("You take [a]. Each wall is bare.") == "You take an . Each wall is bare."
+  expect surely("You take [a].") == "You take a ."
 }
 
 test "a dropped article doesn't cut a word short" {

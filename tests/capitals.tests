@@ -18,6 +18,12 @@ test "it knows other alphabets, and capitals whose size differs" {
   expect smooth("[cap]élan [cap]ωμέγα [cap]ǆep [cap]ɐx [cap]門a") == "Élan Ωμέγα ǅep Ɐx 門a"
 }
 
+test "a letter whose capital is several characters is left as it is" {
+  expect smooth("[cap]\u{fb01}re spreads. [cap]fire spreads.")
+    == "\u{fb01}re spreads. Fire spreads."
+  expect smooth("[cap]ßa") == "ßa"
+}
+
 test "it holds nothing back, and doesn't outlast its passage" {
   var filter = Smoother.new()
   expect say(edit filter, "[cap]o[cap]") == "O"

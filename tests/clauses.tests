@@ -58,6 +58,14 @@ test "a clause with no list counts as many, a passage's end ends one, and neithe
   expect say(edit filter, typed) + finish(edit filter) == expected and filter.guesses == 0
 }
 
+test "a clause that's never closed can swallow the prompt, but not the next passage" {
+  (items, expected) = each(("", ""), ("tea", "You see tea.\n\n>"))
+  var filter = Smoother.new()
+  typed = "[clause]You see [list]{items}[end].[para]> "
+  expect say(edit filter, typed) + finish(edit filter) == expected
+  expect say(edit filter, "Go.") + finish(edit filter) == "Go." and filter.guesses == 0
+}
+
 test "a switch or a clause's end ends the lists begun in its stretch" {
   ending = each("[any]", "[many]", "[/clause]")
   expect smooth("[list][clause][list]v[item][choice]w[item]x{ending}![item]z")
@@ -125,6 +133,18 @@ test "waiting text and its codes are held up to the limit exactly" {
   expect say(edit filter, typed) == "" and filter.held() == 8
   expect with_limit(11, "{typed}tea") == ("is tea", 0)
   expect with_limit(10, "{typed}tea") == ("are tea", 1)
+}
+
+test "empty items use up a clause's room to wait" {
+  expect with_limit(4096, room("[item][a]".repeat(2041))) == ("The room is bare.", 0)
+  expect with_limit(4096, room("[item][a]".repeat(2042))) == ("There are here.", 1)
+}
+
+test "a long stretch has to wait before its clause's list, but not after it" {
+  long = "x".repeat(4200)
+  expect with_limit(4096, "[clause]You see [list][end].[none]{long}[/clause]") == (long, 0)
+  expect with_limit(4096, "[clause][none]{long}[any]You see [list][end].[/clause]")
+    == ("You see.", 1)
 }
 
 test "text that's known to be left out isn't held" {

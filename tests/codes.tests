@@ -61,6 +61,11 @@ test "[bracket] is a plain bracket that begins no tag" {
   expect surely("[[cap]saved.]") == "[Saved.]"
 }
 
+test "brackets that aren't exactly a tag come out as typed" {
+  expect surely("[[bracket]a]") == "[[a]"
+  expect surely("[A] [Bracket] [/a] [ a]") == "[A] [Bracket] [/a] [ a]"
+}
+
 // Names and brackets are drawn apart, so the text has whole tags, broken ones and nested ones.
 test "any text can be typed, with [bracket] for each of its brackets, between any tags" (
   seed: u64,

@@ -25,6 +25,10 @@ test "their breaks are dropped before a closing mark" {
   expect surely("[list]tea[item][line][end][a][list][end].") == "tea."
 }
 
+test "an inner list's trailing break is dropped before a mark that begins the next outer item" {
+  expect surely("[list][list]x[item][line][end][item]…y[end]") == "x and …y"
+}
+
 test "a break that's dropped doesn't make a comma an item's own" {
   expect surely("[list](w,[list][line][end])[item]x[item]y[end]") == "(w,), x, and y"
 }

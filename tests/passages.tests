@@ -1,0 +1,10 @@
+import smoother { Smoother }
+import ./helpers { finish, say }
+
+test "a passage's end closes all that's open, and leaves nothing for the next" {
+  var filter = Smoother.new()
+  expect say(edit filter, "[i][cap][list]x[item][clause]y[a]") == "<italic>X"
+  expect finish(edit filter) == " and y</italic>"
+  expect finish(edit filter) == ""
+  expect say(edit filter, "z[item]w[end]") + finish(edit filter) == "z w" and filter.guesses == 0
+}
