@@ -1,5 +1,5 @@
 import smoother { Exceptions, Options, Smoother }
-import ./helpers { finish, say, smooth, surely }
+import ./helpers { finish, say, smooth }
 
 test "an article follows the next word" {
   expect smooth("[a]apple, [a] pear, [a]hour, [a]unicorn") == "an apple, a pear, an hour, a unicorn"
@@ -48,7 +48,7 @@ test "the author's exceptions win" {
 test "spaces around an exception's word are ignored, but its star has to come last" {
   (entry, expected) = each((" herb ", "an herb, a herbal"), (" herb *", "an herb, an herbal"))
   options = Options { exceptions: Exceptions.new(an: [entry]) }
-  expect surely("[a]herb, [a]herbal", options) == expected
+  expect smooth("[a]herb, [a]herbal", options) == expected
   expect Exceptions.new(an: ["herb* "]) fails :not_a_word("herb* ")
 }
 
@@ -75,35 +75,35 @@ test "an article with nothing after it is dropped, so its item is empty" {
 }
 
 test "an article is dropped if a list or a clause leaves it before a closing mark" {
-  expect surely("You find [a][clause]sack of [list][end][/clause].") == "You find."
-  expect surely("You see [a][list][item][end]. Each wall is bare.") == "You see. Each wall is bare."
-  expect surely("[i]You find [b][a][/b][clause][/clause][/i] !") == "<italic>You find</italic> !"
-  expect surely("[list]w, [a][list][end]![item]x[item]y[end]") == "w,!, x, and y"
+  expect smooth("You find [a][clause]sack of [list][end][/clause].") == "You find."
+  expect smooth("You see [a][list][item][end]. Each wall is bare.") == "You see. Each wall is bare."
+  expect smooth("[i]You find [b][a][/b][clause][/clause][/i] !") == "<italic>You find</italic> !"
+  expect smooth("[list]w, [a][list][end]![item]x[item]y[end]") == "w,!, x, and y"
 }
 
 test "an article is dropped if a list or a clause leaves it at a line's end" {
   (items, sack) = each(("", ""), ("oats", "A sack of oats lies here.\n\n"))
   clause = "[clause]sack of [list]{items}[end] lies here.[/clause]"
-  expect surely("Hall[para][cap][a]{clause}[para]Exits: north") == "Hall\n\n{sack}Exits: north"
+  expect smooth("Hall[para][cap][a]{clause}[para]Exits: north") == "Hall\n\n{sack}Exits: north"
 }
 
 test "the requests around such an article read as if it weren't typed" {
-  expect surely("Hall\n[cap][a][list][end]\nexits") == "Hall\n\nExits"
-  expect surely("Hall [a][line][list][end]exits") == "Hall\nexits"
+  expect smooth("Hall\n[cap][a][list][end]\nexits") == "Hall\n\nExits"
+  expect smooth("Hall [a][line][list][end]exits") == "Hall\nexits"
 }
 
 test "any other article stays" {
-  expect surely("You find [a][clause][list][end][/clause] owl.") == "You find an owl."
-  expect surely("Hall[line][a][list][end]owl") == "Hall\nan owl"
-  expect surely("{each("", "[list][end]")}[a]{each("", "[end]", "[list]")}.45 pistol")
+  expect smooth("You find [a][clause][list][end][/clause] owl.") == "You find an owl."
+  expect smooth("Hall[line][a][list][end]owl") == "Hall\nan owl"
+  expect smooth("{each("", "[list][end]")}[a]{each("", "[end]", "[list]")}.45 pistol")
     == "a .45 pistol"
-  expect surely("[a][list][item][line]owl[end]") == "an\nowl"
-  expect surely("[a][clause]sack of [list][end][none].45 pistol[/clause]") == "a .45 pistol"
+  expect smooth("[a][list][item][line]owl[end]") == "an\nowl"
+  expect smooth("[a][clause]sack of [list][end][none].45 pistol[/clause]") == "a .45 pistol"
 }
 
 test "an article with no name stays before a full stop, and looks past it for a word" {
-  expect surely("You take [a]. Each wall is bare.") == "You take an . Each wall is bare."
-  expect surely("You take [a].") == "You take a ."
+  expect smooth("You take [a]. Each wall is bare.") == "You take an . Each wall is bare."
+  expect smooth("You take [a].") == "You take a ."
 }
 
 test "a dropped article doesn't cut a word short" {

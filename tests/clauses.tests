@@ -114,43 +114,34 @@ test "outside a clause, switches and a clause's end are ignored" {
   expect smooth("[list]x{stray}[item]y{stray}[item]z[end]") == "x, y, and z"
 }
 
-// Returns the prose and the number of guesses.
-fn with_limit(hold_limit: Size, typed: Str) -> (Text, Int) {
-  var filter = Smoother.new(Options { hold_limit })
-  prose = say(edit filter, typed) + finish(edit filter)
-  expect prose == smooth(typed, Options { hold_limit })
-  (prose, filter.guesses)
-}
-
 test "a clause that can't wait counts as many throughout, which is one guess" {
-  expect with_limit(4, room("tea")) == ("There are tea here.", 1)
-  expect with_limit(4, room("")) == ("There are here.", 1)
+  expect smooth(room("tea"), Options { hold_limit: 4 }, guesses: 1) == "There are tea here."
+  expect smooth(room(""), Options { hold_limit: 4 }, guesses: 1) == "There are here."
 }
 
 test "waiting text and its codes are held up to the limit exactly" {
   typed = "[clause][one]is [many]are [any][list]"
   var filter = Smoother.new()
   expect say(edit filter, typed) == "" and filter.held() == 8
-  expect with_limit(11, "{typed}tea") == ("is tea", 0)
-  expect with_limit(10, "{typed}tea") == ("are tea", 1)
+  expect smooth("{typed}tea", Options { hold_limit: 11 }) == "is tea"
+  expect smooth("{typed}tea", Options { hold_limit: 10 }, guesses: 1) == "are tea"
 }
 
 test "empty items use up a clause's room to wait" {
-  expect with_limit(4096, room("[item][a]".repeat(2041))) == ("The room is bare.", 0)
-  expect with_limit(4096, room("[item][a]".repeat(2042))) == ("There are here.", 1)
+  expect smooth(room("[item][a]".repeat(2041))) == "The room is bare."
+  expect smooth(room("[item][a]".repeat(2042)), guesses: 1) == "There are here."
 }
 
 test "a long stretch has to wait before its clause's list, but not after it" {
   long = "x".repeat(4200)
-  expect with_limit(4096, "[clause]You see [list][end].[none]{long}[/clause]") == (long, 0)
-  expect with_limit(4096, "[clause][none]{long}[any]You see [list][end].[/clause]")
-    == ("You see.", 1)
+  expect smooth("[clause]You see [list][end].[none]{long}[/clause]") == long
+  expect smooth("[clause][none]{long}[any]You see [list][end].[/clause]", guesses: 1) == "You see."
 }
 
 test "text that's known to be left out isn't held" {
   long = "x".repeat(10_000)
-  expect with_limit(4096, "[clause][list]tea[end][none]{long}[/clause].") == ("tea.", 0)
-  expect with_limit(4096, "[clause][list]tea[end][none][clause]{long}") == ("tea", 0)
+  expect smooth("[clause][list]tea[end][none]{long}[/clause].") == "tea."
+  expect smooth("[clause][list]tea[end][none][clause]{long}") == "tea"
 
   var filter = Smoother.new()
   expect say(edit filter, "[clause][one]1[none]nothing[any][list]t") == "" and filter.held() == 3
@@ -158,22 +149,26 @@ test "text that's known to be left out isn't held" {
 
 test "a clause that keeps nothing waiting is never guessed" {
   long = "x".repeat(10_000)
-  expect with_limit(4096, "[clause][list]{long}[end] [one]is[many]are") == ("{long} is", 0)
-  expect with_limit(4096, "[clause][list]y[clause]{long}[end] [one]is[many]are")
-    == ("y{long} is", 1)
+  expect smooth("[clause][list]{long}[end] [one]is[many]are") == "{long} is"
+  expect smooth("[clause][list]y[clause]{long}[end] [one]is[many]are", guesses: 1) == "y{long} is"
 }
 
 test "a clause shares the limit with a held comma or article" {
   listed = "[list]x[item]y[clause]long[list][end][end]"
-  expect with_limit(8, listed) == ("x and y", 0)
-  expect with_limit(7, listed) == ("x and ylong", 1)
-  expect with_limit(7, "[a]h[clause]our[list][end][none]ut") == ("a hut", 0)
-  expect with_limit(6, "[a]h[clause]our[list][end][none]ut") == ("an hour", 1)
+  expect smooth(listed, Options { hold_limit: 8 }) == "x and y"
+  expect smooth(listed, Options { hold_limit: 7 }, guesses: 1) == "x and ylong"
+  expect smooth("[a]h[clause]our[list][end][none]ut", Options { hold_limit: 7 }) == "a hut"
+  expect smooth("[a]h[clause]our[list][end][none]ut", Options { hold_limit: 6 }, guesses: 1)
+    == "an hour"
 }
 
 test "the outermost clause is guessed first, and an inner one only if it still can't wait" {
   typed = room("[clause]crumbs of [list][end][item]tea")
-  expect with_limit(15, typed) == ("There are tea here.", 1)
-  expect with_limit(4, typed) == ("There are crumbs of, tea here.", 3)
-  expect with_limit(8, "[clause][one]x[clause]far too long[/clause][many]y") == ("y", 1)
+  expect smooth(typed, Options { hold_limit: 15 }, guesses: 1) == "There are tea here."
+  expect smooth(typed, Options { hold_limit: 4 }, guesses: 3) == "There are crumbs of, tea here."
+  expect smooth(
+    "[clause][one]x[clause]far too long[/clause][many]y",
+    Options { hold_limit: 8 },
+    guesses: 1,
+  ) == "y"
 }

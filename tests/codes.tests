@@ -2,7 +2,7 @@
 
 import random
 import smoother { Code, Smoother, expand_tags }
-import ./helpers { passage, shown, surely }
+import ./helpers { passage, shown, smooth }
 
 const documented: List<(Code, Text, Text)> = [
   (:article, "\u{1}", "[a]"),
@@ -37,11 +37,11 @@ test "each code has its documented byte and tag" {
 test "raw bytes work without the names or the tags" {
   var filter = Smoother.new()
   styled = "\u{10}i\u{11}\u{12}b\u{13}\u{14}u\u{15}\u{16}f\u{17}."
-  expect shown(passage(edit filter, styled))
+  expect shown(passage(edit filter, styled).prose)
     == "<italic>i</italic><bold>b</bold><underline>u</underline><fixed>f</fixed>."
 
   listed = "\u{2}\u{1}owl\u{3}\u{1c}w\u{1e}x\u{1f}\u{4}\u{1d}y\u{1e}z\u{1f}"
-  expect passage(edit filter, listed).text == "An owl\nw and x\n\ny or z"
+  expect passage(edit filter, listed).prose.text == "An owl\nw and x\n\ny or z"
 }
 
 test "every other ASCII byte is a break or passes through" {
@@ -50,20 +50,20 @@ test "every other ASCII byte is a break or passes through" {
     char = "{Char(u8(byte))}"
     if documented.any(row => row.1 == char) { continue }
     expected = if char is "\t" | "\r" { " " } else { char }
-    expect passage(edit filter, "x{char}y").text == "x{expected}y"
+    expect passage(edit filter, "x{char}y").prose.text == "x{expected}y"
   }
 }
 
 test "[bracket] is a plain bracket that begins no tag" {
-  expect surely("Press [bracket]i] for inventory, or [bracket]a] to attack.")
+  expect smooth("Press [bracket]i] for inventory, or [bracket]a] to attack.")
     == "Press [i] for inventory, or [a] to attack."
-  expect surely("[bracket]bracket]") == "[bracket]"
-  expect surely("[[cap]saved.]") == "[Saved.]"
+  expect smooth("[bracket]bracket]") == "[bracket]"
+  expect smooth("[[cap]saved.]") == "[Saved.]"
 }
 
 test "brackets that aren't exactly a tag come out as typed" {
-  expect surely("[[bracket]a]") == "[[a]"
-  expect surely("[A] [Bracket] [/a] [ a]") == "[A] [Bracket] [/a] [ a]"
+  expect smooth("[[bracket]a]") == "[[a]"
+  expect smooth("[A] [Bracket] [/a] [ a]") == "[A] [Bracket] [/a] [ a]"
 }
 
 // Names and brackets are drawn apart, so the text has whole tags, broken ones and nested ones.

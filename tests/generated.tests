@@ -3,7 +3,7 @@
 import random
 import smoother { Code, Exceptions, Options, Prose, Smoother, Style }
 import ./clause_model
-import ./helpers { passage }
+import ./helpers { Smoothed, passage }
 import ./model { Token }
 
 // The smoother never adds any of these.
@@ -94,14 +94,6 @@ fn with_options(hold_limit: Size, serial_comma: Bool) -> Smoother {
   })
 }
 
-// Returns a passage's prose and the number of guesses.
-fn in_one_push(tokens: [Token], hold_limit: Size) -> (Prose, Int) {
-  var filter = with_options(hold_limit, true), out = Prose {}
-  filter.push(spelled(tokens), edit out)
-  filter.finish(edit out)
-  (out, filter.guesses)
-}
-
 fn styles_at(prose: Prose, at: Int) -> Set<Style> {
   Set.of(Style.all.filter(style => {
     prose.marks.last_where(mark => mark.at <= at and mark.style == style)?.edge == :begin
@@ -140,7 +132,7 @@ test "it agrees with the model" (seed: u64, serial_comma: Bool) {
   var rng = random.new(seed), filter = with_options(4096, serial_comma)
   for round in 0..40 {
     tokens = if round < 20 { jumble(edit rng) } else { jumble_with_clauses(edit rng) }
-    expect_as_modeled(passage(edit filter, spelled(tokens)), tokens, serial_comma)
+    expect_as_modeled(passage(edit filter, spelled(tokens)).prose, tokens, serial_comma)
   }
 
   expect filter.guesses == 0
@@ -150,7 +142,7 @@ test "it agrees with the model on typed commas" (seed: u64, serial_comma: Bool) 
   var rng = random.new(seed), filter = with_options(4096, serial_comma)
   for _ in 0..10 {
     tokens = jumble_with_commas(edit rng)
-    expect_as_modeled(passage(edit filter, spelled(tokens)), tokens, serial_comma)
+    expect_as_modeled(passage(edit filter, spelled(tokens)).prose, tokens, serial_comma)
   }
 
   expect filter.guesses == 0
@@ -160,7 +152,7 @@ test "it agrees with the model around what prints nothing" (seed: u64, serial_co
   var rng = random.new(seed), filter = with_options(4096, serial_comma)
   for _ in 0..30 {
     tokens = jumble_with_leftovers(edit rng)
-    expect_as_modeled(passage(edit filter, spelled(tokens)), tokens, serial_comma)
+    expect_as_modeled(passage(edit filter, spelled(tokens)).prose, tokens, serial_comma)
   }
 
   expect filter.guesses == 0
@@ -183,7 +175,8 @@ test "at any limit, typed commas stay commas, and change nothing but separators"
 
     filter.finish(edit out)
     twin.finish(edit with_colons)
-    expect (out, filter.guesses) == in_one_push(tokens, limit)
+    var whole = with_options(limit, true)
+    expect passage(edit whole, spelled(tokens)) == Smoothed { prose: out, guesses: filter.guesses }
     if [":,", ": and", ": or"].any(ending => with_colons.text.contains(ending)) { continue }
     expect is_held_alike
     expect out.text.replace(";", ",") == with_colons.text.replace(":", ",")
@@ -202,7 +195,7 @@ test "at any limit, typed commas all come out, and no mark is added after one" (
     tokens = jumble_with_commas(edit rng)
     text = spelled(clause_model.kept(tokens)).replace(",", "q,")
     var filter = with_options(rng.below(24), serial_comma)
-    prose = passage(edit filter, text).text.lower_ascii()
+    prose = passage(edit filter, text).prose.text.lower_ascii()
     expect prose.count("q,") == text.count("q,")
     expect not prose.contains("q,,") and not prose.contains("q,;")
   }
@@ -216,9 +209,9 @@ test "a small holding buffer costs no words, and every guess is counted" (
   for _ in 0..20 {
     text = spelled(jumble(edit rng))
     var tight = with_options(rng.below(16), serial_comma)
-    prose = passage(edit tight, text)
+    prose = passage(edit tight, text).prose
     expect authors_chars(prose.text) == authors_chars(text)
-    expect tight.guesses > 0 or prose == passage(edit roomy, text)
+    expect tight.guesses > 0 or prose == passage(edit roomy, text).prose
     expect_tidy_marks(prose)
     for blemish in ["\n\n\n", "  ", " \n", "\n ", ",,", " ,", "\n,", ",."] {
       expect not prose.text.contains(blemish)
@@ -265,9 +258,11 @@ test "however it's cut, a clause fits the limit, and is either right or one gues
     }
 
     cut.finish(edit out)
-    expect (out, cut.guesses) == in_one_push(tokens, limit)
-    expect clause_model.kept_with_guesses(tokens, cut.guesses)
-      .any(((guesses, plain)) => { (out, cut.guesses - guesses) == in_one_push(plain, limit) })
+    var whole = with_options(limit, true)
+    expect passage(edit whole, spelled(tokens)) == Smoothed { prose: out, guesses: cut.guesses }
+    expect clause_model.kept_with_guesses(tokens, cut.guesses).any(((guesses, plain)) => {
+      passage(edit whole, spelled(plain)) == Smoothed { prose: out, guesses: cut.guesses - guesses }
+    })
   }
 }
 
@@ -295,8 +290,8 @@ test "any characters come out in order, however they're cut" (seed: u64, chars: 
   var tight = with_options(rng.below(16), true), roomy = with_options(1 << 56, true)
   text = spelled(tokens)
   plain = text.replace("{Code.clause}", "")
-  expect authors_chars(passage(edit tight, plain).text) == authors_chars(text)
+  expect authors_chars(passage(edit tight, plain).prose.text) == authors_chars(text)
   kept = spelled(clause_model.kept(tokens))
-  expect authors_chars(passage(edit roomy, text).text) == authors_chars(kept)
+  expect authors_chars(passage(edit roomy, text).prose.text) == authors_chars(kept)
   _ = passage(edit tight, text)
 }

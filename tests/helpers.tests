@@ -17,26 +17,28 @@ pub fn finish(edit filter: Smoother) -> Text {
   shown(out)
 }
 
+pub data Smoothed { prose: Prose, guesses: Int }
+
+// Pushes each fragment, and then ends the passage.
+fn in_fragments(edit filter: Smoother, fragments: [Text]) -> Smoothed {
+  earlier_guesses = filter.guesses
+  var prose = Prose {}
+  for fragment in fragments { filter.push(fragment, edit prose) }
+  filter.finish(edit prose)
+  Smoothed { prose, guesses: filter.guesses - earlier_guesses }
+}
+
 // Smooths a whole passage, and checks that it comes out the same a character at a time.
-pub fn passage(edit filter: Smoother, text: Str) -> Prose {
-  var whole = Prose {}, pieces = Prose {}
-  filter.push(text, edit whole)
-  filter.finish(edit whole)
-  for char in text.chars { filter.push("{char}", edit pieces) }
-  filter.finish(edit pieces)
-  expect pieces == whole
+pub fn passage(edit filter: Smoother, text: Str) -> Smoothed {
+  whole = in_fragments(edit filter, [text])
+  expect in_fragments(edit filter, text.char_list().map(char => "{char}")) == whole
   whole
 }
 
-// Smooths a passage that should need no guess.
-pub fn surely(typed: Str, options: Options = Options {}) -> Text {
+// Returns the prose for a passage that's written with tags, and checks how many guesses it takes.
+pub fn smooth(typed: Str, options: Options = Options {}, guesses: Int = 0) -> Text {
   var filter = Smoother.new(options)
-  prose = passage(edit filter, expand_tags(typed))
-  expect filter.guesses == 0
-  shown(prose)
-}
-
-pub fn smooth(typed: Str, options: Options = Options {}) -> Text {
-  var filter = Smoother.new(options)
-  shown(passage(edit filter, expand_tags(typed)))
+  smoothed = passage(edit filter, expand_tags(typed))
+  expect smoothed.guesses == guesses
+  shown(smoothed.prose)
 }

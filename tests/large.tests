@@ -17,19 +17,19 @@ test "an item's own comma is found wherever a block ends" {
 test "the default limit holds exactly 4096 bytes" {
   item = "y".repeat(4094)
   expect smooth("[list]x[item]{item}[end]") == "x and {item}"
-  expect smooth("[list]x[item]{item}y[end]") == "x, {item}y"
+  expect smooth("[list]x[item]{item}y[end]", guesses: 1) == "x, {item}y"
 }
 
 test "any other limit holds exactly that many bytes, even across blocks" {
   options = Options { hold_limit: each(3, 100, 4097, 40_000) }
   item = "y".repeat(options.hold_limit - 2)
   expect smooth("[list]x[item]{item}[end]", options) == "x and {item}"
-  expect smooth("[list]x[item]{item}y[end]", options) == "x, {item}y"
+  expect smooth("[list]x[item]{item}y[end]", options, guesses: 1) == "x, {item}y"
 }
 
 test "the smallest and largest limits work" {
   typed = "[list][a]egg[item][a]owl[end]"
-  expect smooth(typed, Options { hold_limit: 0 }) == "a egg, a owl"
+  expect smooth(typed, Options { hold_limit: 0 }, guesses: 3) == "a egg, a owl"
   expect smooth(typed, Options { hold_limit: 1 << 56 }) == "an egg and an owl"
 }
 
@@ -53,5 +53,5 @@ test "a clause waits for exactly the limit, even across blocks" {
   options = Options { hold_limit: each(4096, 40_000) }
   lead = "é".repeat(options.hold_limit / 2 - 1)
   expect smooth("[clause]{lead}x[list][end]", options) == ""
-  expect smooth("[clause]{lead}xx[list][end]", options) == "{lead}xx"
+  expect smooth("[clause]{lead}xx[list][end]", options, guesses: 1) == "{lead}xx"
 }

@@ -1,5 +1,5 @@
 import smoother { Options, Smoother }
-import ./helpers { finish, say, smooth, surely }
+import ./helpers { finish, say, smooth }
 
 test "items are joined by commas and a conjunction" {
   expect smooth("[list][item]tea[end].") == "tea."
@@ -24,9 +24,9 @@ test "a space at the end of a list parts words, but doesn't come before punctuat
 }
 
 test "that goes for a closing quote or brace, and for a clause's end" {
-  expect surely("‘Take [list]tea [item]jam [end]’") == "‘Take tea and jam’"
-  expect surely("\{A box [clause]of [list][end][/clause]}") == "\{A box}"
-  expect surely("Say [clause][list][end][/clause]\"hello\"") == "Say \"hello\""
+  expect smooth("‘Take [list]tea [item]jam [end]’") == "‘Take tea and jam’"
+  expect smooth("\{A box [clause]of [list][end][/clause]}") == "\{A box}"
+  expect smooth("Say [clause][list][end][/clause]\"hello\"") == "Say \"hello\""
 }
 
 test "each closing mark drops that space, a lone article and a trailing item's break" {
@@ -82,30 +82,30 @@ test "an item that overflows the holding buffer gets a comma, which counts as a 
 
 test "an inner list is still settled after an outer one overflows" {
   typed = "[list]map[item]box of [list]x[item]y[end][end]"
-  expect smooth(typed, Options { hold_limit: 10 }) == "map, box of x and y"
+  expect smooth(typed, Options { hold_limit: 10 }, guesses: 1) == "map, box of x and y"
 }
 
 test "a comma that's typed before an item's clause isn't doubled" {
   (items, expected) =
     each(("", "a box, a bag, and an urn."), ("tea", "a box, holding tea; a bag; and an urn."))
   box = "[a]box, [clause]holding [list]{items}[end][/clause]"
-  expect surely("[list]{box}[item][a]bag[item][a]urn[end].") == expected
+  expect smooth("[list]{box}[item][a]bag[item][a]urn[end].") == expected
 }
 
 test "a comma that ends an item is the only mark after it" {
   options = Options { serial_comma: each(true, false) }
-  expect surely("[list]Alice, your aunt,[item]Bob, the cook[item][a]owl[end] wave.", options)
+  expect smooth("[list]Alice, your aunt,[item]Bob, the cook[item][a]owl[end] wave.", options)
     == "Alice, your aunt, Bob, the cook; and an owl wave."
-  expect surely("[list][i]tea,[/i] [item]jam,[item]ham[end]", options)
+  expect smooth("[list][i]tea,[/i] [item]jam,[item]ham[end]", options)
     == "<italic>tea,</italic> jam, and ham"
-  expect surely("[choice]v, w[item][i]x,[/i][item][line][b][a]owl[end]", options)
+  expect smooth("[choice]v, w[item][i]x,[/i][item][line][b][a]owl[end]", options)
     == "v, w; <italic>x,</italic> or\n<bold>an owl</bold>"
-  expect surely("[list][list]x,[end][item][item]y[end]", options) == "x, and y"
+  expect smooth("[list][list]x,[end][item][item]y[end]", options) == "x, and y"
 }
 
 test "a typed comma is never removed" {
-  expect surely("You rest, [clause]holding [list][end][/clause].") == "You rest,."
-  expect surely("[list]x[item]y,[item][end] z") == "x and y, z"
+  expect smooth("You rest, [clause]holding [list][end][/clause].") == "You rest,."
+  expect smooth("[list]x[item]y,[item][end] z") == "x and y, z"
 }
 
 test "a comma that ends an item comes out at once, and only the next item is held" {

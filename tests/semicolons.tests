@@ -104,5 +104,5 @@ test "a separator that's guessed goes by the commas that came within the limit" 
   )
   var filter = Smoother.new(Options { hold_limit })
   expect say(edit filter, "[list]{typed}[end]") == expected and filter.guesses == 1
-  expect smooth("[list]{typed}[end]", Options { hold_limit }) == expected
+  expect smooth("[list]{typed}[end]", Options { hold_limit }, guesses: 1) == expected
 }
