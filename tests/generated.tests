@@ -121,41 +121,40 @@ fn authors_chars(text: Str) -> List<Char> {
   text.replace("É", "é").lower_ascii().char_list().filter(char => visible_chars.contains("{char}"))
 }
 
-fn expect_as_modeled(prose: Prose, tokens: [Token], serial_comma: Bool) {
-  expected = model.smooth(clause_model.kept(tokens), serial_comma)
-  expect prose.text == expected.text
-  for at, styles in expected.styles { expect styles_at(prose, at) == styles }
-  expect_tidy_marks(prose)
-}
-
-test "it agrees with the model" (seed: u64, serial_comma: Bool) {
-  var rng = random.new(seed), filter = with_options(4096, serial_comma)
-  for round in 0..40 {
-    tokens = if round < 20 { jumble(edit rng) } else { jumble_with_clauses(edit rng) }
-    expect_as_modeled(passage(edit filter, spelled(tokens)).prose, tokens, serial_comma)
+// One smoother reads all the passages, so whatever one leaves behind would show in the next.
+fn expect_as_modeled(passages: [List<Token>], serial_comma: Bool) {
+  var filter = with_options(4096, serial_comma)
+  for tokens in passages {
+    prose = passage(edit filter, spelled(tokens)).prose
+    expected = model.smooth(clause_model.kept(tokens), serial_comma)
+    expect prose.text == expected.text
+    for at, styles in expected.styles { expect styles_at(prose, at) == styles }
+    expect_tidy_marks(prose)
   }
 
   expect filter.guesses == 0
 }
 
-test "it agrees with the model on typed commas" (seed: u64, serial_comma: Bool) {
-  var rng = random.new(seed), filter = with_options(4096, serial_comma)
-  for _ in 0..10 {
-    tokens = jumble_with_commas(edit rng)
-    expect_as_modeled(passage(edit filter, spelled(tokens)).prose, tokens, serial_comma)
-  }
-
-  expect filter.guesses == 0
+test "the smoother agrees with the model, with and without clauses" (
+  seed: u64,
+  serial_comma: Bool,
+) {
+  var rng = random.new(seed)
+  plain = List.filled_by(20, _ => jumble(edit rng))
+  expect_as_modeled(plain + List.filled_by(20, _ => jumble_with_clauses(edit rng)), serial_comma)
 }
 
-test "it agrees with the model around what prints nothing" (seed: u64, serial_comma: Bool) {
-  var rng = random.new(seed), filter = with_options(4096, serial_comma)
-  for _ in 0..30 {
-    tokens = jumble_with_leftovers(edit rng)
-    expect_as_modeled(passage(edit filter, spelled(tokens)).prose, tokens, serial_comma)
-  }
+test "the smoother agrees with the model on typed commas" (seed: u64, serial_comma: Bool) {
+  var rng = random.new(seed)
+  expect_as_modeled(List.filled_by(10, _ => jumble_with_commas(edit rng)), serial_comma)
+}
 
-  expect filter.guesses == 0
+test "the smoother agrees with the model around what prints nothing" (
+  seed: u64,
+  serial_comma: Bool,
+) {
+  var rng = random.new(seed)
+  expect_as_modeled(List.filled_by(30, _ => jumble_with_leftovers(edit rng)), serial_comma)
 }
 
 // A colon is read just like a comma, except that it never brings semicolons, and gets a separator
