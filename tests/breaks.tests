@@ -1,10 +1,5 @@
-import smoother { Code, Smoother, expand_tags }
+import smoother { Smoother }
 import ./helpers { finish, say, smooth }
-
-test "tags and codes stand for control bytes" {
-  expect expand_tags("one[line][sic][para]") == "one\u{3}[sic]\u{4}"
-  expect "{Code.line}" == "\u{3}"
-}
 
 test "neighboring breaks collapse into the strongest" {
   expect smooth("one \t  two") == "one two"
@@ -17,17 +12,6 @@ test "typed newlines are requests, and two of them ask for a paragraph" {
   expect smooth("one\n[line]two") == "one\ntwo"
   expect smooth("one\r\ntwo\r\n\r\nthree") == "one\ntwo\n\nthree"
   expect smooth("one\n\n\n \n[para]\ntwo") == "one\n\ntwo"
-}
-
-test "a passage drops its leading break and keeps its trailing one" {
-  expect smooth("[para] \none[line][line]") == "one\n"
-  expect smooth("Dark.[para]> ") == "Dark.\n\n> "
-  expect smooth(each("", " ", "[para]")) == ""
-}
-
-test "other characters pass through" {
-  text = "\u{0}\u{7}\u{1b} naïve\u{a0}\u{a0}🗝\u{7f}"
-  expect smooth(text) == text
 }
 
 test "words come out at once, and a break waits for the next one" {

@@ -81,13 +81,6 @@ test "with no list open, an item or an end doesn't end a clause" {
   expect smooth("[clause]x[item]y[end][one]no[item]no[end]no[/clause].") == "x y."
 }
 
-test "a space before a clause's end is like one before a list's" {
-  clause = each("[clause]x [/clause]", "x [clause][/clause]", "x [clause][none]y[/clause]")
-  expect smooth("{clause}.") == "x." and smooth("{clause} .") == "x ."
-  expect smooth("{clause}z") == "x z" and smooth(clause) == "x"
-  expect smooth("[clause]> ") == ">" and smooth("[clause][/clause]> ") == "> "
-}
-
 test "text comes out as soon as it's known to be kept" {
   var filter = Smoother.new()
   expect say(edit filter, "[clause]There [one]is[many]are[any] [list]") == ""

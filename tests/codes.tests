@@ -29,6 +29,11 @@ const documented: List<(Code, Text, Text)> = [
   (:if_any, "\u{19}", "[any]"),
 ]
 
+test "tags and codes stand for control bytes" {
+  expect expand_tags("one[line][sic][para]") == "one\u{3}[sic]\u{4}"
+  expect "{Code.line}" == "\u{3}"
+}
+
 test "each code has its documented byte and tag" {
   expect documented.map(row => row.0) == Code.all
   for (code, byte, tag) in documented { expect "{code}" == byte and expand_tags(tag) == byte }
@@ -52,6 +57,11 @@ test "every other ASCII byte is a break or passes through" {
     expected = if char is "\t" | "\r" { " " } else { char }
     expect passage(edit filter, "x{char}y").prose.text == "x{expected}y"
   }
+}
+
+test "other characters pass through" {
+  text = "\u{0}\u{7}\u{1b} naïve\u{a0}\u{a0}🗝\u{7f}"
+  expect smooth(text) == text
 }
 
 test "[bracket] is a plain bracket that begins no tag" {

@@ -1,5 +1,11 @@
 import smoother { Smoother }
-import ./helpers { finish, say }
+import ./helpers { finish, say, smooth }
+
+test "a passage drops its leading break and keeps its trailing one" {
+  expect smooth("[para] \none[line][line]") == "one\n"
+  expect smooth("Dark.[para]> ") == "Dark.\n\n> "
+  expect smooth(each("", " ", "[para]")) == ""
+}
 
 test "a passage's end closes all that's open, and leaves nothing for the next" {
   var filter = Smoother.new()
