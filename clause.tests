@@ -10,7 +10,7 @@ fn Clause.read_list(edit self, items: Int) {
   @end_list()
 }
 
-test "the count is that of the first list in a stretch for any" {
+test "a clause's count is that of the first list in a stretch for any" {
   (items, expected) = each((0, Counts.zero), (1, Counts.one), (2, Counts.many), (3, Counts.many))
   var clause = Clause.new(false)
   clause.switch_to(each(Counts.zero, Counts.one, Counts.many))

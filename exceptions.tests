@@ -1,4 +1,4 @@
-test "an entry matches its word in any case, and before a hyphen or an apostrophe" {
+test "an exception matches its word in any case, and before a hyphen or an apostrophe" {
   list = Exceptions.new(an: ["Herb"])
   expect list.find(each("herb", "HERB", "herb-garden", "herb's", "herb’s")) == :an
   expect list.find(each("", "her", "herbal", "herbé", "sherb")) is none
@@ -9,25 +9,25 @@ test "the longest match wins, and a whole word beats a prefix" {
   expect list.find("herbal") == :an and list.find("Herberts") == :a and list.find("herb") == :a
 }
 
-test "it doesn't matter how a word was typed" {
+test "an exception matches however its word was typed" {
   list = Exceptions.new(a: ["Éowyn"], an: ["m’baku"])
   expect list.find(each("éowyn", "E\u{301}OWYN", "Éo\u{ad}wyn")) == :a
   expect list.find("M'Baku") == :an and list.find("Eowyn") is none
 }
 
-test "an entry that could never match is refused" {
+test "an exception that could never match is refused" {
   entry = each("", "*", "two words", "a*b", "'tis", "x**")
   expect Exceptions.new(a: [entry]) fails :not_a_word(_)
 }
 
-test "an entry may be repeated, but not contradicted" {
+test "an exception may be repeated, but not contradicted" {
   expect Exceptions.new(a: ["ewe", "EWE"]).find("ewe") == :a
   expect Exceptions.new(a: ["ewe"], an: ["EWE"]) fails :conflict("EWE")
   expect Exceptions.new(a: ["x", "ewe*"], an: ["y", "Ewe*"]) fails :conflict("Ewe*")
   expect Exceptions.new(a: ["x", "x y"], an: ["z"]) fails :not_a_word("x y")
 }
 
-test "thousands of entries in many alphabets are all found" {
+test "thousands of exceptions in many alphabets are all found" {
   listed = List
     .filled_by(3000, n => "{Char.of(u32(0x100 + n * 17)) else 'x'}{n}")
     .filter(word => words.is_word(word))
@@ -38,7 +38,7 @@ test "thousands of entries in many alphabets are all found" {
   }
 }
 
-test "a refusal names its entry" {
+test "a refused exception's message names its entry" {
   expect "{InvalidException.conflict("ewe")}" == `the exception "ewe" is listed for both a and an`
   expect "{InvalidException.not_a_word("x y")}".starts_with(`the exception "x y" isn't one word`)
 }
@@ -54,7 +54,7 @@ type Spelling = List<Symbol> where it.size <= 4
 
 fn spelled(symbols: [Symbol]) -> Text { "x" + symbols.map(symbol => symbol.text).join("") }
 
-test "the table agrees with a search of the list" (
+test "the table of exceptions agrees with a search of their list" (
   entries: List<(Spelling, Bool, Article)>,
   sought: Spelling,
 ) {

@@ -8,7 +8,7 @@ fn plain_end(text: Str, stops_at_comma: Bool) -> Size {
   text.size
 }
 
-test "a stop is found in every lane, and in the tail" {
+test "a run's end is found in every lane, and in the tail" {
   middle = each("", " ", "  ", " \n", "\u{1f}", "\u{0}", " é", "!", ",", ", ", ",  ", " , , ")
   stops_at_comma = each(false, true)
   for before in 1..70 {

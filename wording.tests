@@ -27,7 +27,7 @@ test "a first item releases what fits any, and drops the wording for none" {
   expect wording.released_by(event) == rest and wording.held == 0
 }
 
-test "giving up counts as many, whatever comes later" {
+test "a clause that gives up counts as many, whatever comes later" {
   var wording = there_is()
   expect wording.released_by(:give_up) == "There are:"
   wording.learn(each(CountEvent.all))

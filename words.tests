@@ -5,12 +5,12 @@ test "a letter or a numeral of any alphabet begins a word" {
   expect start("“{char}") == 3 and is_word(char) and is_word("é{char}")
 }
 
-test "accents, hyphens, apostrophes and invisible characters only carry one on" {
+test "accents, hyphens, apostrophes and invisible characters carry a word on, but can't begin one" {
   char = each("-", "'", "’", "\u{301}", "\u{93e}", "\u{ad}", "\u{200d}")
   expect start("{char}x") == char.size and is_word("x{char}y") and is_word("é{char}y")
 }
 
-test "anything else ends one" {
+test "spaces, symbols and other punctuation end a word" {
   char = each(" ", "/", ":", "@", "[", "_", "`", "\{", "\u{0}", "\u{7f}", "\u{a0}", "—", "”", "🗝")
   expect start("{char}x") == char.size and end("x{char}y") == 1 and end("é{char}y") == 2
 }

@@ -6,7 +6,7 @@ test "an article follows the next word" {
   expect smooth("[a][a]egg") == "an egg"
 }
 
-test "it looks past styles, punctuation, breaks and empty items" {
+test "an article looks past styles, punctuation, breaks and empty items" {
   expect smooth("[a][i]odd[/i] cat") == "an <italic>odd</italic> cat"
   expect smooth("[a]“honest” man, [a]$8 hat") == "an “honest” man, an $8 hat"
   expect smooth("[a] ... [line]elk") == "an ...\nelk"
@@ -15,7 +15,7 @@ test "it looks past styles, punctuation, breaks and empty items" {
   expect smooth("[a]“[a]pear a day” sign") == "an “a pear a day” sign"
 }
 
-test "characters that can't be seen don't change it" {
+test "characters that can't be seen don't change an article" {
   expect smooth("[a]U\u{2060}-boat, [a]x\u{2060}-ray") == "a U\u{2060}-boat, an x\u{2060}-ray"
   expect smooth("[a]S\u{200e} bend") == "an S\u{200e} bend"
   expect smooth("[a]\u{3164} apple") == "an \u{3164} apple"  // Unicode calls this blank a letter.
@@ -26,13 +26,13 @@ test "a letter in single quotes is still a letter, and a fraction is a word" {
   expect smooth("[a]½ ounce") == "a ½ ounce"
 }
 
-test "it has the capital and the styles of its own place" {
+test "an article has the capital and the styles of its own place" {
   expect smooth("[cap][a]owl. [cap][a]bat. [a][cap]elf") == "An owl. A bat. an Elf"
   expect smooth("[b][a][/b][i]owl[/i]") == "<bold>an</bold> <italic>owl</italic>"
   expect smooth("[b][a]owl[/b]s") == "<bold>an owl</bold>s"
 }
 
-test "a style that ends right after it has the span that a typed article would give" {
+test "a style that ends right after an article has the span that a typed one would give" {
   expect smooth("[u]take [a][/u] apple") == "<underline>take an</underline> apple"
   expect smooth("[b][list]x[item][a][/b]owl[end]") == "<bold>x and an</bold> owl"
   expect smooth("[u][a][/u] [u]owl[/u]") == "<underline>an</underline> <underline>owl</underline>"
@@ -62,7 +62,7 @@ test "an exception still wins once its word has been given a capital" {
   expect smooth("[a]ılık, [a][cap]ılık", options) == "a ılık, a Ilık"
 }
 
-test "the next article isn't part of the word" {
+test "an article's word doesn't run on into the next article" {
   options = Options { exceptions: Exceptions.new(an: ["herb"]) }
   expect smooth("[a]herb[a]day", options) == "an herba day"
 }
@@ -87,12 +87,12 @@ test "an article is dropped if a list or a clause leaves it at a line's end" {
   expect smooth("Hall[para][cap][a]{clause}[para]Exits: north") == "Hall\n\n{sack}Exits: north"
 }
 
-test "the requests around such an article read as if it weren't typed" {
+test "the requests around a dropped article read as if it weren't typed" {
   expect smooth("Hall\n[cap][a][list][end]\nexits") == "Hall\n\nExits"
   expect smooth("Hall [a][line][list][end]exits") == "Hall\nexits"
 }
 
-test "any other article stays" {
+test "an article stays unless a list's or a clause's end leaves it alone" {
   expect smooth("You find [a][clause][list][end][/clause] owl.") == "You find an owl."
   expect smooth("Hall[line][a][list][end]owl") == "Hall\nan owl"
   expect smooth("{each("", "[list][end]")}[a]{each("", "[end]", "[list]")}.45 pistol")
@@ -113,7 +113,7 @@ test "a dropped article doesn't cut a word short" {
   expect smooth("[a]herb[list][item][a][end]alist", options) == "an herbalist"
 }
 
-test "a break ends its word, even if a closing quote then drops the break" {
+test "a break ends an article's word, even if a closing quote then drops the break" {
   var filter = Smoother.new()
   expect say(edit filter, "‘Press [a][list]L ") == "‘Press an L"
   expect say(edit filter, "[end]’") == "’"
@@ -124,7 +124,7 @@ test "an article doesn't take its word from the next item" {
   expect smooth("[list][a]???[item]egg[end]") == "a ??? and egg"
 }
 
-test "it's held just until its word ends" {
+test "an article is held just until its word ends" {
   var filter = Smoother.new()
   expect say(edit filter, "Wait [a]ho") == "Wait "
   expect say(edit filter, "ur") == ""

@@ -7,14 +7,14 @@ test "a sentence start capitalizes the next word, and only that" {
   expect smooth("[cap]McCoy") == "McCoy"
 }
 
-test "it looks past punctuation, but not past a number" {
+test "a capital looks past punctuation, but not past a number" {
   expect smooth("[cap]“…'tis late") == "“…'Tis late"
   expect smooth("[cap]( hush )") == "( Hush )"
   expect smooth("[cap]3 coins") == "3 coins"
   expect smooth("[cap]½ cup") == "½ cup"
 }
 
-test "it knows other alphabets, and capitals whose size differs" {
+test "capitals work in other alphabets, and where their size differs" {
   expect smooth("[cap]élan [cap]ωμέγα [cap]ǆep [cap]ɐx [cap]門a") == "Élan Ωμέγα ǅep Ɐx 門a"
 }
 
@@ -24,7 +24,7 @@ test "a letter whose capital is several characters is left as it is" {
   expect smooth("[cap]ßa") == "ßa"
 }
 
-test "it holds nothing back, and doesn't outlast its passage" {
+test "a capital holds nothing back, and doesn't outlast its passage" {
   var filter = Smoother.new()
   expect say(edit filter, "[cap]o[cap]") == "O"
   expect finish(edit filter) == ""

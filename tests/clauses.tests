@@ -5,7 +5,7 @@ fn room(items: Str) -> Text {
   "[clause]There [one]is[many]are[any] [list]{items}[end] here.[none]The room is bare.[/clause]"
 }
 
-test "the wording fits the number of items that have text" {
+test "a clause's wording fits the number of items that have text" {
   expect smooth(room("[item][a][item]")) == "The room is bare."
   expect smooth(room("[item][a][item][a]owl")) == "There is an owl here."
   expect smooth(room("[item][a]owl[item][item][a]key")) == "There are an owl and a key here."
@@ -16,14 +16,14 @@ test "breaks collapse across a clause that keeps nothing" {
   expect smooth(typed) == "Hall\n\nExits"
 }
 
-test "a capital goes to the first word that's kept" {
+test "a capital goes to the first word that a clause keeps" {
   verbs = "[one]waits[many]wait[none]nobody waits[/clause]."
   expect smooth("[cap][clause][list][a]owl[item][a]troll[end] {verbs}")
     == "An owl and a troll wait."
   expect smooth("[cap][clause][list][end] {verbs}") == "Nobody waits."
 }
 
-test "articles and styles go by what's kept" {
+test "articles and styles go by what a clause keeps" {
   typed = "You find [a][clause][none][i]honest[/i] thief[any][b]sack[/b] of [list][end][/clause]."
   expect smooth(typed) == "You find an <italic>honest</italic> thief."
 }
@@ -81,7 +81,7 @@ test "with no list open, an item or an end doesn't end a clause" {
   expect smooth("[clause]x[item]y[end][one]no[item]no[end]no[/clause].") == "x y."
 }
 
-test "text comes out as soon as it's known to be kept" {
+test "a clause's text comes out as soon as it's known to be kept" {
   var filter = Smoother.new()
   expect say(edit filter, "[clause]There [one]is[many]are[any] [list]") == ""
   expect say(edit filter, "tea") == "There"

@@ -16,13 +16,13 @@ test "a space before a clause's end is like one before a list's" {
   expect smooth("[clause]> ") == ">" and smooth("[clause][/clause]> ") == "> "
 }
 
-test "that goes for a closing quote or brace, and for a clause's end" {
+test "a closing quote or brace drops the space at a list's or a clause's end" {
   expect smooth("‘Take [list]tea [item]jam [end]’") == "‘Take tea and jam’"
   expect smooth("\{A box [clause]of [list][end][/clause]}") == "\{A box}"
   expect smooth("Say [clause][list][end][/clause]\"hello\"") == "Say \"hello\""
 }
 
-test "each closing mark drops that space, a lone article and a trailing item's break" {
+test "each closing mark drops a list's last space, a lone article and a trailing item's break" {
   mark = each(".", ",", ";", ":", "!", "?", ")", "]", "}", "”", "’", "…")
   expect smooth("[list]tea [end]{mark}") == "tea{mark}"
   expect smooth("[list]tea [end] {mark}") == "tea {mark}"
@@ -31,7 +31,7 @@ test "each closing mark drops that space, a lone article and a trailing item's b
   expect smooth("[list]tea[item][line][end]{mark}") == "tea{mark}"
 }
 
-test "no other mark drops them" {
+test "only a closing mark drops a list's last space, a lone article or a trailing item's break" {
   for mark in "\"#$%&'(*+-/<=>@[\\^_`\{|~7x“‘—«¿é".chars {
     expect smooth("[list]tea [end]{mark}") == "tea {mark}"
     expect smooth("tea [a][clause][/clause]{mark}").starts_with("tea a")

@@ -59,7 +59,7 @@ test "every other ASCII byte is a break or passes through" {
   }
 }
 
-test "other characters pass through" {
+test "unknown control bytes, no-break spaces and other characters pass through" {
   text = "\u{0}\u{7}\u{1b} naïve\u{a0}\u{a0}🗝\u{7f}"
   expect smooth(text) == text
 }

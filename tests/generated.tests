@@ -265,7 +265,7 @@ test "however it's cut, a clause fits the limit, and is either right or one gues
   }
 }
 
-test "text waits just while it's in doubt, or something before it is" (seed: u64) {
+test "a clause's text waits just while it's in doubt, or something before it is" (seed: u64) {
   var rng = random.new(seed), filter = with_options(4096, true), out = Prose {}
   tokens = jumble_with_clauses(edit rng)
   for at, token in tokens {

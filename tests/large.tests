@@ -20,7 +20,7 @@ test "the default limit holds exactly 4096 bytes" {
   expect smooth("[list]x[item]{item}y[end]", guesses: 1) == "x, {item}y"
 }
 
-test "any other limit holds exactly that many bytes, even across blocks" {
+test "a chosen limit holds exactly that many bytes, even across blocks" {
   options = Options { hold_limit: each(3, 100, 4097, 40_000) }
   item = "y".repeat(options.hold_limit - 2)
   expect smooth("[list]x[item]{item}[end]", options) == "x and {item}"

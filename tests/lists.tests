@@ -35,7 +35,7 @@ test "a stray item is a space, a stray end is ignored, and open lists end with t
   expect smooth("[list]x[item]y[para]> ") == "x and y\n\n> "
 }
 
-test "only the latest item is held" {
+test "only a list's latest item is held" {
   var filter = Smoother.new()
   expect say(edit filter, "[list][item]tea") == "tea"
   expect say(edit filter, "[item]jam[item]") == "" and filter.held() == 5

@@ -9,7 +9,7 @@ test "items with commas of their own are joined by semicolons" {
     == "up, quickly; down; or out?"
 }
 
-test "the separator before such an item is a semicolon too" {
+test "the separator before an item with a comma of its own is a semicolon too" {
   options = Options { serial_comma: each(true, false) }
   typed = "Sail to [choice][item]Oslo[item][item]Paris, France[item]Rome[item]Cork[end]?"
   expect smooth(typed, options) == "Sail to Oslo; Paris, France; Rome; or Cork?"
@@ -17,7 +17,7 @@ test "the separator before such an item is a semicolon too" {
   expect smooth("[list]u[item][list]v, w[item]x[end][item]z[end]") == "u, v, w and x, and z"
 }
 
-test "two items are joined by their conjunction alone" {
+test "two items are joined by their conjunction alone, even if one has a comma" {
   expect smooth("[list]Paris, France[item][a][item]Oslo[end]") == "Paris, France and Oslo"
   expect smooth("[choice]Oslo[item]Paris, France[end]") == "Oslo or Paris, France"
 }
@@ -43,7 +43,7 @@ test "a comma is an item's own if any break is next, and then any more of the it
   expect smooth("[list]{typed}[item]y[item]z[end]") == "{item}; y; and z"
 }
 
-test "no other comma is" {
+test "a comma isn't an item's own without a break next, or if it's in an inner list" {
   (typed, item) = each(
     ("“w,” x", "“w,” x"),
     ("w,\u{a0}x", "w,\u{a0}x"),
@@ -55,7 +55,7 @@ test "no other comma is" {
   expect smooth("[list]{typed}[item]y[item]z[end]") == "{item}, y, and z"
 }
 
-test "nor is one that ends its item" {
+test "a comma that ends its item isn't that item's own" {
   expect smooth("[list]{each("w,", "w, [a]")}[item]y[item]z[end]") == "w, y, and z"
 }
 
@@ -80,7 +80,7 @@ test "a style doesn't hide a comma, and the next list starts afresh" {
   ) == "<italic>Run,</italic> Rabbit; Emma; and Kim. Tea, jam, and ham."
 }
 
-test "still only the latest item is held" {
+test "a list that's joined by semicolons holds only its latest item" {
   var filter = Smoother.new()
   expect say(edit filter, "[list]tea, hot") == "tea, hot"
   expect say(edit filter, "[item]jam[item]") == "" and filter.held() == 5
@@ -88,7 +88,7 @@ test "still only the latest item is held" {
   expect say(edit filter, "am[end]") == "; and ham" and filter.held() == 0
 }
 
-test "so a late comma can't change the separators that are already settled" {
+test "a late comma can't change the separators that are already settled" {
   var filter = Smoother.new()
   expect say(edit filter, "[list]Oslo[item]Rome[item]Paris") == "Oslo, Rome"
   expect say(edit filter, ", France[end]") == "; and Paris, France" and filter.guesses == 0

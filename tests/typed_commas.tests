@@ -34,7 +34,7 @@ test "a comma that ends an item comes out at once, and only the next item is hel
   expect say(edit filter, "am[end]") == " and ham" and filter.held() == 0
 }
 
-test "a guess adds no mark after such a comma either" {
+test "a guess adds no mark after a comma that ends an item" {
   var filter = Smoother.new(Options { hold_limit: 5 })
   expect say(edit filter, "[list]x,[item]cake[end] ") == "x, and cake" and filter.guesses == 0
   expect say(edit filter, "[list]x, y,[item]scone[end]") == " x, y, scone" and filter.guesses == 1
