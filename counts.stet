@@ -3,15 +3,15 @@
 pub type Count = zero | one | many
 
 // The counts that a stretch is worded for, or those that a list may still turn out to have.
-pub table Counts | least: Int | most: Int {
-  zero           | 0          | 0
-  one            | 1          | 1
-  many           | 2          | 2
-  one_or_many    | 1          | 2
-  unknown        | 0          | 2
+pub table CountRange | least: Int | most: Int {
+  zero               | 0          | 0
+  one                | 1          | 1
+  many               | 2          | 2
+  one_or_many        | 1          | 2
+  unknown            | 0          | 2
 }
 
-pub spec fn Counts.has(self, count: Count) -> Bool {
+pub spec fn CountRange.has(self, count: Count) -> Bool {
   match count {
     :zero => self is :zero | :unknown
     :one => self is :one | :one_or_many | :unknown
@@ -19,13 +19,13 @@ pub spec fn Counts.has(self, count: Count) -> Bool {
   }
 }
 
-pub fn Counts.covers(self, other: Counts) -> Bool {
+pub fn CountRange.covers(self, other: CountRange) -> Bool {
   claim result == Count.all.all(count => @has(count) or not other.has(count))
 
   @least <= other.least and other.most <= @most
 }
 
-pub fn Counts.overlaps(self, other: Counts) -> Bool {
+pub fn CountRange.overlaps(self, other: CountRange) -> Bool {
   claim result == Count.all.any(count => @has(count) and other.has(count))
 
   @least <= other.most and other.least <= @most
@@ -34,16 +34,16 @@ pub fn Counts.overlaps(self, other: Counts) -> Bool {
 // What a clause can learn: another item has text, its list has ended, or it can wait no longer.
 pub type CountEvent = item | list_end | give_up
 
-pub table next_counts(counts: Counts, event: CountEvent) -> Counts {
+pub table next_range(range: CountRange, event: CountEvent) -> CountRange {
   :unknown                 | :item     => :one_or_many
   :one_or_many             | :item     => :many
   :unknown                 | :list_end => :zero
   :one_or_many             | :list_end => :one
   :unknown or :one_or_many | :give_up  => :many
-  _                        | _         => counts
+  _                        | _         => range
 }
 
 // A count that has been ruled out stays so, even by a guess. So no text has to be taken back.
-pub proof fn counts_only_narrow(counts: Counts, event: CountEvent) {
-  claim counts.covers(next_counts(counts, event))
+pub proof fn counts_only_narrow(range: CountRange, event: CountEvent) {
+  claim range.covers(next_range(range, event))
 }

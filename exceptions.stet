@@ -35,10 +35,17 @@ spec fn Entry.matches(self, key: [u8]) -> Bool {
     and (@is_prefix or size == key.size or key[size] is '-' | '\'')
 }
 
+spec fn Entry.rank(self) -> Int { rank_of(@key.size, @is_prefix) }
+
 // The longest match wins, and a whole word beats a prefix of the same length.
-spec fn Entry.rank(self) -> Int {
-  2 * @key.size + if @is_prefix { 0 } else { 1 }
+spec fn rank_of(size: Int, is_prefix: Bool) -> Int {
+  2 * size + if is_prefix { 0 } else { 1 }
 }
+
+// The least rank that beats a prefix of this size, and the least that beats a whole word too.
+spec fn rank_above_prefix(size: Int) -> Int { rank_of(size, is_prefix: true) + 1 }
+
+spec fn rank_above_word(size: Int) -> Int { rank_of(size, is_prefix: false) + 1 }
 
 // Whether `found` is the article of the best match whose rank is under a limit, or none if there's
 // no such match.
@@ -136,23 +143,24 @@ pub fn Exceptions.new(a: [Str] = [], an: [Str] = []) -> Exceptions fails Invalid
 pub fn Exceptions.find(self, word: Str) -> Article? {
   spec key = if word.bytes.is_ascii() { word.bytes } else { words.key(word).bytes }
 
-  // If any entry matches, the best one is found.
-  claim is_best_match(result, @entries, key, 2 * key.size + 2)
+  // If any entry matches, the best one is found. No match is longer than the key, so this limit
+  // leaves none out.
+  claim is_best_match(result, @entries, key, rank_above_word(key.size))
 
   if @states.size == 1 { return none }
   if word.bytes.is_ascii() { @walk(word) } else { @walk(words.key(word)) }
 }
 
 fn Exceptions.walk(self, key: [u8]) -> Article? {
-  claim is_best_match(result, @entries, key, 2 * key.size + 2)
+  claim is_best_match(result, @entries, key, rank_above_word(key.size))
 
   var state: u32 = root, longest: Article? = none
   for at, byte in key {
     invariant state < @states.size and @trie.paths[state] == lowered(key[..at])
-    invariant is_best_match(longest, @entries, key, 2 * at + 1)
+    invariant is_best_match(longest, @entries, key, rank_above_prefix(at))
 
     if byte is '-' | '\'' { longest = @states[state].word else longest }
-    prove is_best_match(longest, @entries, key, 2 * at + 2)
+    prove is_best_match(longest, @entries, key, rank_above_word(at))
     state = @trie.step(state, byte)
     if state == root { return longest }
     longest = @states[state].prefix else longest

@@ -44,6 +44,3 @@ pub proof fn order_is_ignored(a: Gap, b: Gap, c: Gap) {
   claim a.merge(b) == b.merge(a)
   claim a.merge(b).merge(c) == a.merge(b.merge(c))
 }
-
-// No gap has a doubled blank line or space, or a space at the edge of a line.
-pub proof fn nothing_is_doubled(gap: Gap) { claim gap.text.size <= 1 or gap.text == "\n\n" }

@@ -1,6 +1,6 @@
 // Sends clauses through their filter, and all other text straight to the writer.
 
-import ./clauses { Clauses }
+import ./clause_filter { ClauseFilter }
 import ./codes { Code }
 import ./draft { grow_alike }
 import ./limits { out_of_room }
@@ -8,10 +8,13 @@ import ./prose { Prose }
 import ./rules { passage_end }
 import ./writer { Writer }
 
-pub type Reader { pub readonly writer: Writer, pub readonly clauses: Clauses = Clauses.new() }
+pub type Reader {
+  pub readonly writer: Writer,
+  pub readonly clauses: ClauseFilter = ClauseFilter.new(),
+}
 
 pub spec fn Reader.is_sound(self) -> Bool {
-  @writer.is_sound() and @writer.has_heard() and @clauses.kept == ""
+  @writer.is_sound() and @writer.has_heard() and @clauses.ready == ""
 }
 
 // Whether the writer has the same options as before, and all that it had been given.
@@ -53,7 +56,7 @@ pub fn Reader.finish(edit self, edit out: Prose) {
   claim if old @clauses.depth() == 0 { @writer.input() == old @writer.input() + [passage_end] }
 
   @clauses.finish()
-  @write_kept()
+  @write_ready()
   @writer.finish(edit out)
 }
 
@@ -84,7 +87,7 @@ fn Reader.read_from_clause(edit self, text: Str, edit out: Prose) {
     invariant at == text.size or @clauses.depth() > 0 or text[at] == Code.clause.byte
 
     at = @clauses.read_next(text, at, @writer.is_in_list())
-    @write_kept()
+    @write_ready()
 
     // This can't wait for the fragment's end, or the prose would depend on where that came.
     if @held() > @writer.hold_limit { @release(edit out) }
@@ -94,13 +97,13 @@ fn Reader.read_from_clause(edit self, text: Str, edit out: Prose) {
   @release(edit out)
 }
 
-fn Reader.write_kept(edit self) {
+fn Reader.write_ready(edit self) {
   proved require @writer.is_sound() and @writer.has_heard()
   claim @is_sound() and @goes_on_from(old self)
-  claim @writer.input() == old @writer.input() + old @clauses.kept.bytes
+  claim @writer.input() == old @writer.input() + old @clauses.ready.bytes
 
-  _ = @writer.read_block(@clauses.kept, stops_at_clause: false)
-  @clauses.clear_kept()
+  _ = @writer.read_block(@clauses.ready, stops_at_clause: false)
+  @clauses.clear_ready()
 }
 
 // Adds what's settled to `out`, and guesses until the clauses fit in the room that the writer
@@ -126,7 +129,7 @@ fn Reader.release(edit self, edit out: Prose) {
 
     @clauses.guess()
     @writer.count_guesses(1)
-    @write_kept()
+    @write_ready()
     @writer.release(edit out)
   }
 }

@@ -56,10 +56,10 @@ pub type Smoother {
 }
   claim @hold_limit == @reader.writer.hold_limit and @guesses == @reader.writer.guesses
   claim @reader.is_sound()
-  // The ledger's scraps are all that's kept, apart from requests that no text has followed yet. Its
-  // pieces are the whole output, and then what the writer holds. So its rules are about the real
-  // prose.
-  claim @kept() == @reader.writer.ledger.input() + @reader.writer.requests
+  // The ledger's scraps are the filtered input, apart from requests that no text has followed yet.
+  // Its pieces are the whole output, and then what the writer holds. So its rules are about the
+  // real prose.
+  claim @filtered_input() == @reader.writer.ledger.input() + @reader.writer.requests
     and are_requests(@reader.writer.requests)
   claim @output().is_prefix_of(@reader.writer.ledger.output())
   claim @output().size + @reader.writer.held() == @reader.writer.ledger.output().size
@@ -69,7 +69,9 @@ pub type Smoother {
   }
 
 pub fn Smoother.new(take options: Options = Options {}) -> Smoother {
-  claim result.kept() == "" and result.output() == "" and result.hold_limit == options.hold_limit
+  claim result.filtered_input() == ""
+    and result.output() == ""
+    and result.hold_limit == options.hold_limit
   claim identical(result.exceptions(), options.exceptions) and not result.is_in_clause()
 
   Smoother {
@@ -87,11 +89,11 @@ pub fn Smoother.push(edit self, fragment: Str, edit out: Prose) {
 
   // Without a clause, all of the fragment goes into the ledger.
   claim if not (old self).is_in_clause() and not fragment.has(Code.clause.byte) {
-    @kept() == old @kept() + fragment.bytes and not @is_in_clause()
+    @filtered_input() == old @filtered_input() + fragment.bytes and not @is_in_clause()
   }
 
-  // Nothing that's kept is taken back, and `out` gets just what comes out of the ledger.
-  claim (old @kept()).is_prefix_of(@kept())
+  // No input is taken back, and `out` gets just what comes out of the ledger.
+  claim (old @filtered_input()).is_prefix_of(@filtered_input())
   claim grow_alike(old @output(), @output(), old out.text, out.text)
 
   claim if (old out).has_sound_marks() { out.has_sound_marks() }
@@ -103,7 +105,7 @@ pub fn Smoother.push(edit self, fragment: Str, edit out: Prose) {
     invariant done <= end - block_size and fragment.is_boundary(done)
     invariant @reader.is_sound() and @reader.goes_on_from(old @reader)
     invariant if not (old self).is_in_clause() and not fragment.has(Code.clause.byte) {
-      @reader.writer.input() == old @kept() + fragment.bytes[..done]
+      @reader.writer.input() == old @filtered_input() + fragment.bytes[..done]
         and @reader.clauses.depth() == 0
     }
 
@@ -122,8 +124,11 @@ pub fn Smoother.push(edit self, fragment: Str, edit out: Prose) {
 // it only where the player types a line, or the story ends. The next fragment starts a new passage.
 pub fn Smoother.finish(edit self, edit out: Prose) {
   claim @held() == 0 and not @is_in_clause() and @reader.writer.requests == ""
-  claim if not (old self).is_in_clause() { @kept() == old @kept() + [passage_end] }
-  claim (old @kept()).is_prefix_of(@kept())
+  claim if not (old self).is_in_clause() {
+    @filtered_input() == old @filtered_input() + [passage_end]
+  }
+
+  claim (old @filtered_input()).is_prefix_of(@filtered_input())
   claim grow_alike(old @output(), @output(), old out.text, out.text)
 
   claim if (old out).has_sound_marks() { out.has_sound_marks() }
@@ -136,7 +141,7 @@ pub fn Smoother.finish(edit self, edit out: Prose) {
 
 // All the fragments that have been pushed, with a `passage_end` for each `finish`. In place of each
 // clause is as much as it's known to keep.
-spec fn Smoother.kept(self) -> [u8] { @reader.writer.input() }
+spec fn Smoother.filtered_input(self) -> [u8] { @reader.writer.input() }
 
 spec fn Smoother.is_in_clause(self) -> Bool { @reader.clauses.depth() > 0 }
 

@@ -41,7 +41,8 @@ pub spec fn LastingBreaks.then(self, request: u8, before: Asked) -> LastingBreak
 pub proof fn none_lasts(depth: Int) { claim LastingBreaks.new().sums_up(depth, []) }
 
 pub proof fn one_more_break(lasting: LastingBreaks, depth: Int, requests: [u8], byte: u8) {
-  require lasting.sums_up(depth, requests) and 0 <= asked(depth, requests).depth <= 1 << 56
+  // The code counts open lists in a Size, though the rules have no limit.
+  require lasting.sums_up(depth, requests) and 0 <= asked(depth, requests).depth <= Size.largest()
   claim lasting.then(byte, asked(depth, requests)).sums_up(depth, requests + [byte])
 
   one_more_request(depth, requests, byte)

@@ -286,7 +286,7 @@ test "any characters come out in order, however they're cut" (seed: u64, chars: 
     tokens.insert(rng.below(tokens.size + 1), token else :char(char))
   }
 
-  var tight = with_options(rng.below(16), true), roomy = with_options(1 << 56, true)
+  var tight = with_options(rng.below(16), true), roomy = with_options(Size.largest(), true)
   text = spelled(tokens)
   plain = text.replace("{Code.clause}", "")
   expect authors_chars(passage(edit tight, plain).prose.text) == authors_chars(text)

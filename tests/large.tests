@@ -30,7 +30,7 @@ test "a chosen limit holds exactly that many bytes, even across blocks" {
 test "the smallest and largest limits work" {
   typed = "[list][a]egg[item][a]owl[end]"
   expect smooth(typed, Options { hold_limit: 0 }, guesses: 3) == "a egg, a owl"
-  expect smooth(typed, Options { hold_limit: 1 << 56 }) == "an egg and an owl"
+  expect smooth(typed, Options { hold_limit: Size.largest() }) == "an egg and an owl"
 }
 
 test "lists and styles nest to any depth" {

@@ -1,4 +1,4 @@
-fn Clause.read_list(edit self, items: Int) {
+fn OpenClause.read_list(edit self, items: Int) {
   @begin_list()
   for _ in 0..items {
     @next_item()
@@ -11,9 +11,10 @@ fn Clause.read_list(edit self, items: Int) {
 }
 
 test "a clause's count is that of the first list in a stretch for any" {
-  (items, expected) = each((0, Counts.zero), (1, Counts.one), (2, Counts.many), (3, Counts.many))
-  var clause = Clause.new(false)
-  clause.switch_to(each(Counts.zero, Counts.one, Counts.many))
+  (items, expected) =
+    each((0, CountRange.zero), (1, CountRange.one), (2, CountRange.many), (3, CountRange.many))
+  var clause = OpenClause.new(false)
+  clause.switch_to(each(CountRange.zero, CountRange.one, CountRange.many))
   clause.read_list(1)
   clause.switch_to(:one_or_many)
   clause.read_list(items)
@@ -22,7 +23,7 @@ test "a clause's count is that of the first list in a stretch for any" {
 }
 
 test "an inner list is part of one item" {
-  var clause = Clause.new(false)
+  var clause = OpenClause.new(false)
   clause.begin_list()
   clause.read_list(3)
   clause.end_list()
@@ -30,7 +31,7 @@ test "an inner list is part of one item" {
 }
 
 test "a clause has text once no count could leave it empty" {
-  var clause = Clause.new(false)
+  var clause = OpenClause.new(false)
   clause.note_text()
   expect not clause.has_text()
   clause.switch_to(:zero)

@@ -1,40 +1,41 @@
 // Reads clauses, and passes on what they keep as if it had been typed plainly. The writer never
 // sees the rest, so articles, breaks, styles and lists go by what's kept.
 
-import ./clause { Clause }
+import ./open_clause { OpenClause }
 import ./codes { Code }
-import ./counts { Counts }
+import ./counts { CountRange }
 import ./limits { out_of_room }
 import ./runs
 
 const list_end: Text = "{Code.end_list}"
 
-// This stands for a clause's end, since it prints nothing and treats the space before it alike.
+// The writer gets this in place of a clause's end, which acts just as a list's does. It prints
+// nothing, drops a space before a closing mark, and drops an article that it leaves alone.
 const empty_list: Text = "{Code.list}{Code.end_list}"
 
-pub type Clauses {
-  open: List<Clause> = [],  // The outermost is first, and so is the text that it holds.
+pub type ClauseFilter {
+  open: List<OpenClause> = [],  // The outermost is first, and so is the text that it holds.
   pub readonly held: Size = 0,
 
   // How many of the first clauses pass text straight on. They're skipped, or each word would take
   // as long as clauses are deep.
   pub readonly passing: Size = 0,
 
-  // What's ready for the writer.
-  pub readonly kept: Text = "",
+  // What has come through all the clauses, and is ready for the writer.
+  pub readonly ready: Text = "",
 }
   claim @held == @open.sum(clause => clause.held())
   claim @passing <= @open.size and every level in 0..@passing { @open[level].is_passing() }
 
-pub fn Clauses.new() -> Clauses { Clauses {} }
+pub fn ClauseFilter.new() -> ClauseFilter { ClauseFilter {} }
 
-pub fn Clauses.depth(self) -> Size { @open.size }
+pub fn ClauseFilter.depth(self) -> Size { @open.size }
 
-pub fn Clauses.clear_kept(edit self) { @kept.clear() }
+pub fn ClauseFilter.clear_ready(edit self) { @ready.clear() }
 
 // Reads the run or the request at a position, and returns where it ends. `is_in_list` says whether
 // the writer has a list open.
-pub fn Clauses.read_next(edit self, block: Str, at: Size, is_in_list: Bool) -> Size {
+pub fn ClauseFilter.read_next(edit self, block: Str, at: Size, is_in_list: Bool) -> Size {
   proved require at < block.size and block.is_boundary(at)
   proved require @depth() > 0 or block[at] == Code.clause.byte
   claim at < result <= block.size and block.is_boundary(result)
@@ -47,7 +48,7 @@ pub fn Clauses.read_next(edit self, block: Str, at: Size, is_in_list: Bool) -> S
       @note_text(@depth())
       @add(block[at..end])
     }
-    :code(:clause) => @open.push(@open.last()?.inner() else Clause.new(is_in_list))
+    :code(:clause) => @open.push(@open.last()?.inner() else OpenClause.new(is_in_list))
     :code(:end_clause) => @end_clause()
     :code(:if_none) => @switch_to(:zero)
     :code(:if_one) => @switch_to(:one)
@@ -74,7 +75,7 @@ pub fn Clauses.read_next(edit self, block: Str, at: Size, is_in_list: Bool) -> S
 }
 
 // Counts the clause that's keeping the oldest text waiting as many.
-pub fn Clauses.guess(edit self) {
+pub fn ClauseFilter.guess(edit self) {
   proved require @held > 0
   claim @depth() == old @depth() and (@held == 0 or @passing > old @passing)
 
@@ -92,14 +93,14 @@ pub fn Clauses.guess(edit self) {
   @release()
 }
 
-pub fn Clauses.finish(edit self) {
+pub fn ClauseFilter.finish(edit self) {
   claim @depth() == 0 and @held == 0
-  claim if old @depth() == 0 { @kept == old @kept }
+  claim if old @depth() == 0 { @ready == old @ready }
 
   while @depth() > 0 { @end_clause() }
 }
 
-inline fn Clauses.change(edit self, level: Size, action: fn(edit Clause)) {
+inline fn ClauseFilter.change(edit self, level: Size, action: fn(edit OpenClause)) {
   require level < @depth()
 
   others = @held - @open[level].held()
@@ -108,16 +109,16 @@ inline fn Clauses.change(edit self, level: Size, action: fn(edit Clause)) {
   if not @open[level].is_passing() { @passing = min(@passing, level) }
 }
 
-fn Clauses.add(edit self, text: Str) {
+fn ClauseFilter.add(edit self, text: Str) {
   claim @depth() == old @depth()
   claim @open_lists() == old @open_lists()
 
-  if @depth() == 0 { @kept.add(text) } else { @change(@depth() - 1, clause => clause.add(text)) }
+  if @depth() == 0 { @ready.add(text) } else { @change(@depth() - 1, clause => clause.add(text)) }
 }
 
 // Text that's sure to be kept at this depth may give a clause an item, and so make that clause sure
 // to have text for the one around it.
-fn Clauses.note_text(edit self, depth: Size) {
+fn ClauseFilter.note_text(edit self, depth: Size) {
   require depth <= @depth()
   claim @depth() == old @depth() and @passing == old @passing
   claim every level in depth..@depth() { identical(@open[level], (old @open)[level]) }
@@ -133,9 +134,9 @@ fn Clauses.note_text(edit self, depth: Size) {
 }
 
 // How many lists are open in the innermost clause.
-fn Clauses.open_lists(self) -> Size { @open.last()?.open_lists else 0 }
+fn ClauseFilter.open_lists(self) -> Size { @open.last()?.open_lists else 0 }
 
-fn Clauses.end_list(edit self) {
+fn ClauseFilter.end_list(edit self) {
   require @open_lists() > 0
   claim @depth() == old @depth() and @open_lists() == old @open_lists() - 1
 
@@ -145,7 +146,7 @@ fn Clauses.end_list(edit self) {
   if @open[level].has_text() { @note_text(level) }
 }
 
-fn Clauses.end_stretch(edit self) {
+fn ClauseFilter.end_stretch(edit self) {
   claim @depth() == old @depth() and @open_lists() == 0
 
   while @open_lists() > 0 {
@@ -155,14 +156,14 @@ fn Clauses.end_stretch(edit self) {
   }
 }
 
-fn Clauses.switch_to(edit self, stretch: Counts) {
+fn ClauseFilter.switch_to(edit self, worded_for: CountRange) {
   require @depth() > 0
 
   @end_stretch()
-  @change(@depth() - 1, clause => clause.switch_to(stretch))
+  @change(@depth() - 1, clause => clause.switch_to(worded_for))
 }
 
-fn Clauses.give_up(edit self, level: Size) {
+fn ClauseFilter.give_up(edit self, level: Size) {
   require level < @depth()
   claim @depth() == old @depth() and @passing == old @passing and @open[level].is_settled()
 
@@ -170,7 +171,7 @@ fn Clauses.give_up(edit self, level: Size) {
   if @open[level].has_text() { @note_text(level) }
 }
 
-fn Clauses.end_clause(edit self) {
+fn ClauseFilter.end_clause(edit self) {
   require @depth() > 0
   claim @depth() == old @depth() - 1
 
@@ -189,11 +190,11 @@ fn Clauses.end_clause(edit self) {
   @release()
 }
 
-fn Clauses.end_clauses_in_item(edit self) {
+fn ClauseFilter.end_clauses_in_item(edit self) {
   while @open.last() is some(clause) and clause.is_in_outer_item() { @end_clause() }
 }
 
-fn Clauses.release(edit self) {
+fn ClauseFilter.release(edit self) {
   claim @depth() == old @depth() and @passing >= old @passing
   claim every level, clause in @open { clause.held() <= (old @open)[level].held() }
   claim if (old @open).get(old @passing) is some(first) and first.is_settled() {
@@ -203,7 +204,7 @@ fn Clauses.release(edit self) {
   while @passing < @depth() {
     edit clause = @open[@passing]
     others = @held - clause.held()
-    clause.release(edit @kept)
+    clause.release(edit @ready)
     @held = others + clause.held()
     if not clause.is_passing() { return }
     @passing += 1
