@@ -68,17 +68,32 @@ pub fn Draft.mark(edit self, edge: Edge, style: Style) {
   @marks.push(Mark { at: @end(), edge, style })
 }
 
-// Replaces a placeholder, which is one ASCII character or none, and moves the marks after it.
-pub fn Draft.replace(edit self, position: Size, size: Size, text: Str) {
-  proved require @holds_ascii_at(position) and size <= 1 and text.size > 0
-  claim @written == (old @written)[..position] + text.bytes + (old @written)[position + size..]
+// Replaces the ASCII character at a position.
+pub fn Draft.replace(edit self, position: Size, text: Str) {
+  proved require @holds_ascii_at(position) and text.size > 0
+  claim @written == (old @written)[..position] + text.bytes + (old @written)[position + 1..]
 
   at = position - @start
-  @text.replace_range(at, at + size, text)
+  @text.replace_range(at, at + 1, text)
   @written = proof_only(@released + @text.bytes)
-  for index in reverse 0..@marks.size {
-    if @marks[index].at <= position { break }
-    @marks[index].at += text.size - size
+  move_marks(edit @marks, position, text.size - 1)
+}
+
+// Puts text before the ASCII character at a position, and after any marks that are there.
+pub fn Draft.insert(edit self, position: Size, text: Str) {
+  proved require @holds_ascii_at(position)
+  claim @written == (old @written)[..position] + text.bytes + (old @written)[position..]
+
+  at = position - @start
+  @text.replace_range(at, at, text)
+  @written = proof_only(@released + @text.bytes)
+  move_marks(edit @marks, position, text.size)
+}
+
+inline fn move_marks(edit marks: List<Mark>, after: Size, distance: Size) {
+  for index in reverse 0..marks.size {
+    if marks[index].at <= after { break }
+    marks[index].at += distance
   }
 }
 

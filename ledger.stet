@@ -119,17 +119,16 @@ spec fn offset(pieces: [Piece], at: Int) -> Int {
   printed(pieces[..at]).size
 }
 
-// Whether a position has the comma or semicolon before the latest item of the list at this level,
-// or is where it would be if a typed comma didn't stand for it.
-pub spec fn Ledger.has_comma_at(self, position: Int, level: Int) -> Bool {
+// Whether a position has the joint before the latest item of the list at this level.
+pub spec fn Ledger.has_joint_at(self, position: Int, level: Int) -> Bool {
   opaque
 
   any at in 0..@pieces.size {
-    is_comma(@pieces, at, position) and rules.begins_latest_item(@scraps, at, level)
+    is_joint(@pieces, at, position) and rules.begins_latest_item(@scraps, at, level)
   }
 }
 
-spec fn is_comma(pieces: [Piece], at: Int, position: Int) -> Bool {
+spec fn is_joint(pieces: [Piece], at: Int, position: Int) -> Bool {
   0 <= at < pieces.size and may_be_joined(pieces[at]) and offset(pieces, at) == position
 }
 

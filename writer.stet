@@ -11,7 +11,7 @@ import ./exceptions { Exceptions }
 import ./gaps { Gap }
 import ./ledger { Ledger, Setup, phrase_is_the_rest }
 import ./limits { out_of_room }
-import ./lists { Lists }
+import ./lists { LastJoint, Lists }
 import ./proofs/requests {
   after_article, is_split, next_gap, no_break_is_made_up, no_requests, one_more_request,
   split_begins, split_goes_on, split_is_at_last_article,
@@ -67,7 +67,7 @@ pub spec fn Writer.is_unsettled_at(self, position: Int) -> Bool {
   needed = rules.ending_needed(@ledger.phrase(), @hold_limit)
   (@ledger.article_position() == position
       and rules.ending_in(@first_depth(), @requests).rank < needed.rank)
-    or any level in 0..@asked().lowest { @ledger.has_comma_at(position, level) }
+    or any level in 0..@asked().lowest { @ledger.has_joint_at(position, level) }
 }
 
 pub fn Writer.new(take exceptions: Exceptions, serial_comma: Bool, hold_limit: Size) -> Writer {
@@ -97,7 +97,7 @@ pub fn Writer.finish(edit self, edit out: Prose) {
 fn Writer.settle_everything(edit self) {
   proved require @is_sound() and not @is_after_article()
   claim @is_sound() and @ledger.scraps == old @ledger.scraps
-  claim @held_article is none and @lists.depth() == 0 and @lists.held_commas().size == 0
+  claim @held_article is none and @lists.depth() == 0 and @lists.held_joints().size == 0
 
   proof phrase_is_the_rest(@ledger)
   @settle_article(@draft.end())
@@ -113,7 +113,7 @@ fn Writer.write_last_gap(edit self) {
     and are_requests(@requests)
     and @gap == strongest(@first_depth(), @requests)
   proved require rules.last_kind(@ledger.scraps) == (if @has_text { Kind.text } else { Kind.end })
-  proved require @held_article is none and @lists.held_commas().size == 0
+  proved require @held_article is none and @lists.held_joints().size == 0
   claim @is_sound() and @ledger.promised is :nothing and rules.last_kind(@ledger.scraps) is :end
   claim @input() == old @input() + [passage_end] and @requests == ""
   claim not @has_text and @gap is :nothing and @lasting == LastingBreaks.new()
@@ -144,7 +144,7 @@ pub fn Writer.release(edit self, edit out: Prose) {
 }
 
 fn Writer.first_held(self) -> Size {
-  @lists.oldest_comma() else @held_article?.position else @draft.end()
+  @lists.oldest_joint()?.position else @held_article?.position else @draft.end()
 }
 
 // Returns how much of the block it has read.
@@ -317,21 +317,14 @@ fn Writer.end_list(edit self) {
 
   @enforce_limit()
   spec levels = @lists.levels
-  (comma, conjunction, separator) = @lists.end() else return
-  (size, text) = if @is_written(comma) { (1, separator) } else { (0, conjunction.plain) }
-  @draft.replace(comma, size, text)
-  @ledger = proof_only(@ledger.with_separator(comma, size, levels[levels.size - 1], text))
-  if edit @held_article is some(article) { article.position += text.size - size }
+  LastJoint { joint, text } = @lists.end() else return
+  at = joint.position
+  if joint.has_mark { @draft.replace(at, text) } else { @draft.insert(at, text) }
+  @ledger = proof_only(@ledger.with_separator(at, joint.size(), levels[levels.size - 1], text))
+  if edit @held_article is some(article) { article.position += text.size - joint.size() }
 }
 
-// Whether a held comma was written. If a typed one stands for it, its position has the gap.
-fn Writer.is_written(self, comma: Size) -> Bool {
-  proved require @draft.holds_ascii_at(comma)
-
-  @draft.byte_at(comma) is ',' | ';'
-}
-
-// Gives up the choices that hold back too much. This also runs before a comma is settled, or the
+// Gives up the choices that hold back too much. This also runs before a joint is settled, or the
 // prose would depend on where the fragments happened to end.
 fn Writer.enforce_limit(edit self) {
   proved require @is_sound() and not @is_after_article()
@@ -357,7 +350,7 @@ fn Writer.write_run(edit self, run: Str) {
   claim @is_sound() and @has_heard() and @input() == old @input() + run.bytes
 
   @drop_stranded_article(run)
-  if @lists.is_after_typed_comma() and @has_break_before(run) { @begin_semicolons() }
+  if @lists.has_possible_own_comma() and @has_break_before(run) { @begin_semicolons() }
   if @waiting_article is not none { @write_waiting_article() }
   @write_text(run)
 }
@@ -398,17 +391,16 @@ inline fn Writer.gap_for(self, next: Str) -> Gap {
   if @gap is :loose { :space } else { @gap }
 }
 
-// Only the comma before this item can still change, since a list's earlier ones aren't held.
+// Only the joint before this item can still change, since a list's earlier ones aren't held.
 fn Writer.begin_semicolons(edit self) {
-  require @lists.is_after_typed_comma()
+  require @lists.has_possible_own_comma()
   proved require @is_sound() and not @is_after_article()
   claim @is_sound() and @has_only_settled(old self, :nothing) and @input() == old @input()
   claim @nesting() == old @nesting()
 
   @enforce_limit()
   comma = @lists.note_own_comma() else return
-  if not @is_written(comma) { return }
-  @draft.replace(comma, 1, ";")
+  @draft.replace(comma, ";")
   @ledger = proof_only(@ledger.with_separator(comma, 1, @lists.levels[@lists.levels.size - 1], ";"))
 }
 
@@ -419,7 +411,7 @@ inline fn Writer.write_text(edit self, run: Str) {
   proof no_requests(@lists.depth())
   proof none_lasts(@lists.depth())
   proof no_break_is_made_up(@first_depth(), @requests, @lists.depth())
-  @settle_before_comma()
+  @settle_before_joint()
   piece = @write_separator(run)
   @styles.begin(edit @draft)
   start = @draft.end()
@@ -442,43 +434,43 @@ inline fn Writer.write_text(edit self, run: Str) {
   @follow_word(start)
 }
 
-// This makes sure that a held article always comes after every held comma.
-fn Writer.settle_before_comma(edit self) {
-  proved require @is_sound() and not (@is_after_article() and @lists.needs_comma())
+// This makes sure that a held article always comes after every held joint.
+fn Writer.settle_before_joint(edit self) {
+  proved require @is_sound() and not (@is_after_article() and @lists.needs_joint())
   claim @is_sound()
-    and @has_only_settled(old self, if @lists.needs_comma() { :phrase } else { :nothing })
-  claim if @lists.needs_comma() { @held_article is none }
+    and @has_only_settled(old self, if @lists.needs_joint() { :phrase } else { :nothing })
+  claim if @lists.needs_joint() { @held_article is none }
 
   proof phrase_is_the_rest(@ledger)
-  if not @lists.needs_comma() { return }
+  if not @lists.needs_joint() { return }
   @settle_article(@draft.end())
   @enforce_limit()
 }
 
-// Writes the comma and the gap that come before some visible text, and returns them.
+// Writes the joint and the gap that come before some visible text, and returns them.
 fn Writer.write_separator(edit self, next: Str) -> ProofOnly<Piece> {
-  proved require @lists.has_commas_in(@draft) and (@has_text or not @lists.needs_comma())
-  claim @lists.has_commas_in(@draft)
+  proved require @lists.has_joints_in(@draft) and (@has_text or not @lists.needs_joint())
+  claim @lists.has_joints_in(@draft)
   claim result.separator == (old @lists).next_separator()
   claim result.gap == (old self).gap_before(next)
-  claim @lists.depth() == @lists.started() == old @lists.depth() and not @lists.needs_comma()
+  claim @lists.depth() == @lists.started() == old @lists.depth() and not @lists.needs_joint()
   claim @has_text and @gap is :nothing and @lasting == LastingBreaks.new()
-  claim @lists.depth() == 0 or @lists.ends_with_comma() == (next.bytes.last() == ',')
+  claim @lists.depth() == 0 or @lists.follows_typed_comma() == (next.bytes.last() == ',')
   claim @draft.written == old @draft.written + result.separator + result.gap
-  claim every at, comma in @lists.held_commas() {
+  claim every at, joint in @lists.held_joints() {
     level = @lists.levels[at]
-    if old @lists.needs_comma() and at == @lists.levels.size - 1 {
-      comma == old @draft.written.size and level == old @lists.started() - 1
+    if old @lists.needs_joint() and at == @lists.levels.size - 1 {
+      joint.position == old @draft.written.size and level == old @lists.started() - 1
     } else {
-      (old @lists).held_commas().get(at) == comma
+      (old @lists).held_joints().get(at) == joint
         and (old @lists).levels.get(at) == level
-        and level < old @lists.started() - if old @lists.needs_comma() { 1 } else { 0 }
+        and level < old @lists.started() - if old @lists.needs_joint() { 1 } else { 0 }
     }
   }
 
   var wanted = @gap_for(next)
-  if @lists.needs_comma() {
-    @lists.write_comma(edit @draft)
+  if @lists.needs_joint() {
+    @lists.write_joint(edit @draft)
     wanted = wanted.merge(:space)
   }
 
@@ -503,7 +495,7 @@ fn Writer.write_waiting_article(edit self) {
   @requests = article.requests_before
   text = if article.capital.is_made() { "A" } else { "a" }
   @end_word()
-  @settle_before_comma()
+  @settle_before_joint()
   piece = @write_separator(text)
   @styles.begin_reserved(edit @draft)
   @draft.add(text)
@@ -609,7 +601,7 @@ fn Writer.settle_article(edit self, word_end: Size) {
   @ledger = proof_only(@ledger.with_article_settled(position, article))
   if article is :a { return }
   is_capital = @draft.byte_at(position) == 'A'
-  @draft.replace(position, 1, if is_capital { "An" } else { "an" })
+  @draft.replace(position, if is_capital { "An" } else { "an" })
 }
 
 fn Writer.write_capitalized(edit self, text: Str) {

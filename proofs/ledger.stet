@@ -37,13 +37,13 @@ pub spec fn Ledger.with_piece(self, scrap: Scrap, piece: Piece) -> Ledger {
   claim result.input() == @input() + scrap.bytes() and result.output() == @output() + piece.bytes()
   claim result.held_article == @held_article and result.article_position() == @article_position()
   claim every position: Size, level: Size {
-    if @has_comma_at(position, level) and scrap.stays_in_item(level) {
-      result.has_comma_at(position, level)
+    if @has_joint_at(position, level) and scrap.stays_in_item(level) {
+      result.has_joint_at(position, level)
     }
   }
 
   claim if scrap.begins_item() and may_be_joined(piece) {
-    result.has_comma_at(@output().size, rules.asked(scrap.depth, scrap.requests).lowest - 1)
+    result.has_joint_at(@output().size, rules.asked(scrap.depth, scrap.requests).lowest - 1)
   }
 
   appending(@pieces, piece)
@@ -64,11 +64,11 @@ pub spec fn Ledger.with_piece(self, scrap: Scrap, piece: Piece) -> Ledger {
   Ledger { ..self, scraps: @scraps + [scrap], pieces: @pieces + [piece], promised: :nothing }
 }
 
-pub spec fn Ledger.with_separator(self, comma: Int, size: Int, level: Int, text: [u8]) -> Ledger {
+pub spec fn Ledger.with_separator(self, joint: Int, size: Int, level: Int, text: [u8]) -> Ledger {
   opaque
 
-  require @has_comma_at(comma, level)
-  require if @output().get(comma) is some(',' | ';') {
+  require @has_joint_at(joint, level)
+  require if @output().get(joint) is some(',' | ';') {
     size == 1 and is_separator(text)
   } else {
     size == 0 and rules.is_conjunction(text)
@@ -77,21 +77,21 @@ pub spec fn Ledger.with_separator(self, comma: Int, size: Int, level: Int, text:
   claim identical(result.setup, @setup) and result.promised == @promised
   claim result.held_article == @held_article and result.phrase() == @phrase()
   claim result.scraps == @scraps and result.input() == @input()
-  claim is_replaced(@output(), comma, size, text, result.output())
+  claim is_replaced(@output(), joint, size, text, result.output())
   claim if @article_position() is some(article) {
-    article <= comma or result.article_position() == article + text.size - size
+    article <= joint or result.article_position() == article + text.size - size
   } else {
     result.article_position() is none
   }
 
   claim every position: Size, outer: Size {
-    if position < comma and @has_comma_at(position, outer) { result.has_comma_at(position, outer) }
+    if position < joint and @has_joint_at(position, outer) { result.has_joint_at(position, outer) }
   }
 
-  claim if is_bare_separator(text) { result.has_comma_at(comma, level) }
+  claim if is_bare_separator(text) { result.has_joint_at(joint, level) }
 
   at = range_list(0, @pieces.size).first_where(each => {
-    is_comma(@pieces, each, comma) and rules.begins_latest_item(@scraps, each, level)
+    is_joint(@pieces, each, joint) and rules.begins_latest_item(@scraps, each, level)
   }) else never
 
   piece = Piece { ..@pieces[at], separator: text }
@@ -121,16 +121,16 @@ pub spec fn Ledger.with_article_held(self) -> Ledger {
   claim result.scraps == @scraps and result.input() == @input() and result.output() == @output()
   claim result.article_position() == @output().size - 1 and @output().last() is some('a' | 'A')
   claim every position: Size, level: Size {
-    if @has_comma_at(position, level) { position < @output().size - 1 }
+    if @has_joint_at(position, level) { position < @output().size - 1 }
   }
 
   claim every position: Size, level: Size {
-    result.has_comma_at(position, level) == @has_comma_at(position, level)
+    result.has_joint_at(position, level) == @has_joint_at(position, level)
   }
 
   replacing(@pieces, @pieces.size - 1, @pieces[@pieces.size - 1])
 
-  // Each comma is inside its own piece, and so comes before the article.
+  // Each joint is inside its own piece, and so comes before the article.
   prove every at, piece in @pieces {
     if may_be_joined(piece) { offset(@pieces, at) < @output().size - 1 }
   } by {
@@ -163,8 +163,8 @@ pub spec fn Ledger.with_article_settled(self, position: Int, article: Article) -
   }
 
   claim result.ends_with_new_article() == @ends_with_new_article()
-  claim every comma: Size, level: Size {
-    if comma < position and @has_comma_at(comma, level) { result.has_comma_at(comma, level) }
+  claim every joint: Size, level: Size {
+    if joint < position and @has_joint_at(joint, level) { result.has_joint_at(joint, level) }
   }
 
   at = @held_article else never

@@ -6,12 +6,14 @@ part of writer
 spec fn Writer.is_recorded(self) -> Bool {
   @ledger.output() == @draft.written
     and identical(@ledger.setup, Setup { english: @english, hold_limit: @hold_limit })
-    and @lists.has_commas_in(@draft)
-    and (every at, comma in @lists.held_commas() { @ledger.has_comma_at(comma, @lists.levels[at]) })
+    and @lists.has_joints_in(@draft)
+    and (every at, joint in @lists.held_joints() {
+      @ledger.has_joint_at(joint.position, @lists.levels[at])
+    })
     and if @held_article is some(article) {
       @ledger.article_position() == Int(article.position)
         and @draft.holds_ascii_at(article.position)
-        and every comma in @lists.held_commas() { comma < article.position }
+        and every joint in @lists.held_joints() { joint.position < article.position }
     } else {
       @ledger.article_position() is none
     }
@@ -56,14 +58,14 @@ pub spec fn Writer.has_heard(self) -> Bool {
 
 // Whether the lists know if the last text ends with a comma, wherever a separator could follow it.
 spec fn Writer.knows_of_comma(self) -> Bool {
-  @lists.started() == 0 or @lists.ends_with_comma() == rules.ends_with_comma(@ledger.scraps)
+  @lists.started() == 0 or @lists.follows_typed_comma() == rules.ends_with_comma(@ledger.scraps)
 }
 
 spec fn Writer.nesting(self) -> Asked {
   Asked {
     depth: @lists.depth(),
     lowest: @lists.started(),
-    has_new_item: @lists.needs_comma(),
+    has_new_item: @lists.needs_joint(),
     article_depth: @waiting_article?.list_depth,
   }
 }
@@ -87,7 +89,7 @@ spec fn Writer.is_ready_for_text(self) -> Bool {
   all = @asked()
   are_requests(@requests)
     and @lists.depth() == all.depth
-    and @lists.needs_comma() == all.has_new_item
+    and @lists.needs_joint() == all.has_new_item
     and @has_text == (rules.last_kind(@ledger.scraps) is not :end)
     and @gap == strongest(@first_depth(), @requests)
       .merge(if rules.last_kind(@ledger.scraps) is :article { :space } else { :nothing })
@@ -119,6 +121,6 @@ spec fn Writer.first_depth(self) -> Int { rules.depth_after(@ledger.scraps) }
 spec fn Writer.asked(self) -> Asked { asked(@first_depth(), @requests) }
 
 spec fn Writer.gap_before(self, next: Str) -> [u8] {
-  gap = if @lists.needs_comma() { @gap_for(next).merge(:space) } else { @gap_for(next) }
+  gap = if @lists.needs_joint() { @gap_for(next).merge(:space) } else { @gap_for(next) }
   if @has_text { gap.text } else { "" }
 }
