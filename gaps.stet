@@ -5,11 +5,10 @@ import ./rules { begins_with_closing_mark }
 
 pub table Gap | strength: Int | text: Str {
   nothing     | 0             | ""
-  loose       | 1             | ""  // A space from inside a list's end. It's printed only before text.
-  space       | 2             | " "
-  line        | 3             | "\n"
-  newline     | 3             | "\n"  // One typed newline, which a second turns into a paragraph break.
-  paragraph   | 4             | "\n\n"
+  space       | 1             | " "
+  line        | 2             | "\n"
+  newline     | 2             | "\n"  // One typed newline, which a second turns into a paragraph break.
+  paragraph   | 3             | "\n\n"
 }
 
 // Returns the state that follows this one when `request` arrives.
@@ -22,12 +21,6 @@ pub fn Gap.merge(self, request: Gap) -> Gap {
 
   if self is :newline and request is :newline { return :paragraph }
   if Int(request) > Int(self) { request } else { self }
-}
-
-// Returns the state after a list's end. Its last item couldn't know that it was the last, so a
-// space after it mustn't push away a full stop.
-pub fn Gap.loosened(self) -> Gap {
-  if self is :space { :loose } else { self }
 }
 
 pub fn Gap.ends_line(self) -> Bool { self is :line | :newline | :paragraph }

@@ -108,20 +108,23 @@ pub spec fn has_capital_at(typed: [u8], shown: [u8], at: Int, capital: Char) -> 
     and shown == typed[..at] + "{capital}".bytes + typed[at + utf8_width(typed[at])..]
 }
 
+// Whether some requests ask for a space, and if so, whether a list ends after the last that does.
+pub type Space = unasked | before_list_end | firm
+
 // What some neighboring requests come to.
 pub spec data Asked {
   depth: Int,  // How many lists are open after them.
   lowest: Int,  // How many of those have been open since before them, and so have text.
   has_new_item: Bool = false,  // Whether they begin an item in one that has text.
   has_list_end: Bool = false,
-  space: Gap = :nothing,       // The space that they ask for, apart from any stronger break.
+  space: Space = :unasked,
   article_depth: Int? = none,  // The depth of the article that they leave waiting.
 }
 
 pub spec fn asked(depth: Int, requests: [u8]) -> Asked {
   opaque
 
-  claim result.space is :nothing | :loose | :space and result.lowest <= result.depth
+  claim result.lowest <= result.depth
   claim depth < 0 or result.lowest >= 0
   claim result.lowest <= depth and (not result.has_new_item or result.lowest > 0)
 
@@ -145,10 +148,10 @@ pub spec fn Asked.then(self, request: u8) -> Asked {
       lowest: min(@lowest, @depth - 1),
       has_new_item: @has_new_item and not is_in_old_list,
       has_list_end: true,
-      space: if @space is :nothing { :nothing } else { :loose },
+      space: if @space is :unasked { :unasked } else { :before_list_end },
       article_depth: outer_article,
     }
-    :space | :code(:item) => Asked { ..self, space: :space }
+    :space | :code(:item) => Asked { ..self, space: :firm }
     else => self
   }
 }
@@ -197,7 +200,8 @@ pub spec fn strongest(depth: Int, requests: [u8]) -> Gap {
 
   if requests.has(Code.paragraph.byte) or requests.count_of('\n') > 1 { return :paragraph }
   if requests.count_of('\n') == 1 { return :newline }
-  if requests.has(Code.line.byte) { :line } else { asked(depth, requests).space }
+  if requests.has(Code.line.byte) { return :line }
+  if asked(depth, requests).space is :unasked { :nothing } else { :space }
 }
 
 pub spec fn line_break(request: u8) -> Gap {
@@ -229,10 +233,17 @@ pub spec fn lasting_break(depth: Int, requests: [u8], open: Int) -> Gap {
 pub spec fn gap_before_mark(depth: Int, requests: [u8]) -> Gap {
   all = asked(depth, requests)
   lasting_break(depth, requests, all.depth)
-    .merge(if all.space is :space { :space } else { :nothing })
+    .merge(if all.space is :firm { :space } else { :nothing })
+}
+
+// What requests come to at a passage's end.
+pub spec fn gap_at_end(depth: Int, requests: [u8]) -> Gap {
+  gap = strongest(depth, requests)
+  if gap is :space and asked(depth, requests).space is :before_list_end { :nothing } else { gap }
 }
 
 pub spec fn Scrap.gap(self) -> Gap {
+  if @kind is :end { return gap_at_end(@depth, @requests) }
   if @kind is :text and asked(@depth, @requests).has_list_end and begins_with_closing_mark(@typed) {
     gap_before_mark(@depth, @requests)
   } else {
@@ -250,8 +261,7 @@ pub spec fn collapses_breaks(scrap: Scrap, piece: Piece) -> Bool {
     :paragraph => "\n\n"
     :line | :newline => "\n"
     :space => " "
-    :loose if scrap.kind is not :end => " "
-    :loose | :nothing => if needs_space { " " } else { "" }
+    :nothing => if needs_space { " " } else { "" }
   }
 }
 

@@ -4,6 +4,7 @@
 part proofs/writer
 
 import unicode
+import ./breaks { Breaks, gaps_are_right, no_breaks, one_more_break, prepending_can_wait }
 import ./codes { Code }
 import ./draft { Draft, grow_alike }
 import ./english { English }
@@ -23,16 +24,15 @@ import ./rules {
 }
 import ./runs
 import ./styles { Styles }
-import ./trailing { LastingBreaks, Wish, none_lasts, one_more_break, strongest_lasts }
+import ./trailing { Wish }
 import ./words
 
 // An article isn't written until visible text follows it, since an article alone would make an
 // empty list item count. This is what had been requested before it.
 type WaitingArticle {
-  gap: Gap,
+  breaks: Breaks,
   capital: Wish,
   list_depth: Size,
-  is_before_list_end: Bool = false,  // Whether a list or a clause has ended since.
   requests_before: ProofOnly<List<u8>>,
 }
 
@@ -44,8 +44,7 @@ pub type Writer {
   pub readonly guesses: Size = 0,
   draft: Draft = Draft.new(),
   has_text: Bool = false,  // Whether this passage has anything visible yet.
-  gap: Gap = :nothing,
-  lasting: LastingBreaks = LastingBreaks.new(),  // These are from both sides of a waiting article.
+  breaks: Breaks = Breaks.new(),
   capital: Wish = Wish.unmade(),
   styles: Styles = Styles.new(),
   lists: Lists,
@@ -84,12 +83,13 @@ pub fn Writer.finish(edit self, edit out: Prose) {
   claim grow_alike(old @output(), @output(), old out.text, out.text)
   claim @input() == old @input() + [passage_end] and @requests == ""
 
+  proof gaps_are_right(@all_breaks(), @first_depth(), @requests)
   @drop_waiting_article()
   @settle_everything()
   @styles.finish(edit @draft)
   @write_last_gap()
   proof no_requests(0)
-  proof none_lasts(0)
+  proof no_breaks(0)
   @capital = Wish.unmade()
   @draft.release(@draft.end(), edit out)
 }
@@ -111,19 +111,23 @@ fn Writer.settle_everything(edit self) {
 fn Writer.write_last_gap(edit self) {
   proved require @is_sound()
     and are_requests(@requests)
-    and @gap == strongest(@first_depth(), @requests)
+    and @breaks.last_gap() == rules.gap_at_end(@first_depth(), @requests)
   proved require rules.last_kind(@ledger.scraps) == (if @has_text { Kind.text } else { Kind.end })
   proved require @held_article is none and @lists.held_joints().size == 0
   claim @is_sound() and @ledger.promised is :nothing and rules.last_kind(@ledger.scraps) is :end
   claim @input() == old @input() + [passage_end] and @requests == ""
-  claim not @has_text and @gap is :nothing and @lasting == LastingBreaks.new()
+  claim not @has_text and @breaks == Breaks.new()
 
-  gap = if @has_text { @gap.text } else { "" }
+  gap = if @has_text { @breaks.last_gap().text } else { "" }
   @draft.add(gap)
-  @record(:end, proof_only([passage_end]), proof_only(Piece { separator: "", gap, shown: "" }))
+  @record(
+    @requests,
+    :end,
+    proof_only([passage_end]),
+    proof_only(Piece { separator: "", gap, shown: "" }),
+  )
   @has_text = false
-  @gap = :nothing
-  @lasting = LastingBreaks.new()
+  @forget_requests()
 }
 
 pub fn Writer.held(self) -> Size { @draft.size() }
@@ -189,11 +193,15 @@ fn Writer.read_request(edit self, byte: u8) {
 
   proof {
     one_more_request(@first_depth(), @requests, byte)
-    one_more_break(@lasting, @first_depth(), @requests, byte)
+    one_more_break(@all_breaks(), @first_depth(), @requests, byte)
+    gaps_are_right(@all_breaks(), @first_depth(), @requests)
     no_requests(@lists.depth())
     split_begins(@first_depth(), @requests)
     if @waiting_article is some(article) {
       split_goes_on(@first_depth(), article.requests_before, @requests, byte)
+      if byte != Code.end_list.byte or article.list_depth < @lists.depth() {
+        prepending_can_wait(article.breaks, @breaks, byte, @nesting())
+      }
     }
   }
 
@@ -208,23 +216,20 @@ fn Writer.act_on(edit self, byte: u8) {
   claim @is_sound() and @has_only_settled(old self, if ends_word { :word } else { :nothing })
   claim if ends_word { @held_article?.has_word != true }
   claim @nesting()
-    == Asked { ..(old self).nesting().then(byte), has_list_end: false, space: :nothing }
-  claim @whole_gap() == next_gap(old @whole_gap(), old @lists.depth(), byte)
-  claim @lasting == (old @lasting).then(byte, old @nesting())
+    == Asked { ..(old self).nesting().then(byte), has_list_end: false, space: :unasked }
   claim if @waiting_article is some(now) {
     if byte == Code.article.byte {
       now.requests_before == @requests
-        and now.gap == old @whole_gap()
-        and @gap is :nothing
-        and not now.is_before_list_end
+        and now.breaks == old @all_breaks()
+        and @breaks == Breaks.new()
     } else {
       old @waiting_article is some(was)
         and now.requests_before == was.requests_before
-        and (now.gap == was.gap or now.gap == was.gap.loosened())
-        and now.is_before_list_end
-          == (was.is_before_list_end or @lists.depth() < old @lists.depth())
-        and @gap == next_gap(old @gap, old @lists.depth(), byte)
+        and now.breaks == was.breaks
+        and @breaks == (old @breaks).then(byte, old @nesting())
     }
+  } else {
+    @breaks == (old @all_breaks()).then(byte, old @nesting())
   }
 
   match codes.meanings[byte] {
@@ -256,7 +261,8 @@ fn Writer.obey(edit self, code: Code) {
     :item => if @lists.depth() > 0 { @end_item() } else { @request_gap(:space) }
     :end_list => if @lists.depth() > 0 {
       @end_item()
-      @note_list_end()
+      @breaks.end_list(@lists.depth())
+      @capital.end_list(@lists.depth())
       @end_list()
     }
     // The writer is never inside a clause, so these mean nothing to it.
@@ -268,25 +274,14 @@ inline fn Writer.request_gap(edit self, gap: Gap) {
   proved require @is_sound() and not @is_after_article()
 
   @end_word()
-  @gap = @gap.merge(gap)
-  @lasting.request(gap, @lists.empty_depth())
-}
-
-// Call this just before the innermost list ends.
-fn Writer.note_list_end(edit self) {
-  @gap = @gap.loosened()
-  @lasting.end_list(@lists.depth())
-  @capital.end_list(@lists.depth())
-  edit article = @waiting_article else return
-  article.gap = article.gap.loosened()
-  article.is_before_list_end = true
+  @breaks.request(gap, @lists.empty_depth())
 }
 
 fn Writer.request_article(edit self) {
   @drop_waiting_article()
   @styles.reserve()
   @waiting_article = WaitingArticle {
-    gap: replace(edit @gap, :nothing),
+    breaks: replace(edit @breaks, Breaks.new()),
     capital: replace(edit @capital, Wish.unmade()),
     list_depth: @lists.depth(),
     requests_before: @requests,
@@ -296,8 +291,8 @@ fn Writer.request_article(edit self) {
 // The requests on either side of a dropped article become neighbors.
 fn Writer.drop_waiting_article(edit self) {
   article = @waiting_article.take() else return
-  @gap = @gap.merge(article.gap)
-  if article.capital.depth is some(depth) { @capital.make(depth) }
+  @breaks.prepend(article.breaks)
+  @capital.merge(article.capital)
   @styles.end_reserved(edit @draft)
 }
 
@@ -365,7 +360,7 @@ fn Writer.drop_stranded_article(edit self, run: Str) {
   }
 
   proof {
-    strongest_lasts(@lasting, @first_depth(), @requests, @lists.depth())
+    gaps_are_right(@all_breaks(), @first_depth(), @requests)
     if @waiting_article is some(article) {
       split_is_at_last_article(@first_depth(), article.requests_before, @requests)
     }
@@ -377,18 +372,14 @@ fn Writer.drop_stranded_article(edit self, run: Str) {
 // Whether the waiting article was meant for a list or a clause that printed nothing. Before a word
 // on the same line, it's taken to be that word's.
 fn Writer.strands_article(self, run: Str) -> Bool {
-  @waiting_article?.is_before_list_end == true and (@gap.ends_line() or gaps.is_closing(run))
+  @waiting_article is not none
+    and @breaks.has_list_end
+    and (@breaks.strongest.ends_line() or gaps.is_closing(run))
 }
 
 // Whether the requests give a break before this text, or before its article if it has one.
 fn Writer.has_break_before(self, run: Str) -> Bool {
-  (@waiting_article?.gap else @gap_for(run)) is not :nothing
-}
-
-// What the requests come to, if this text is next in the prose.
-inline fn Writer.gap_for(self, next: Str) -> Gap {
-  if @lasting.has_list_end and gaps.is_closing(next) { return @lasting.strongest() }
-  if @gap is :loose { :space } else { @gap }
+  (@waiting_article?.breaks.strongest else @breaks.gap_before(run)) is not :nothing
 }
 
 // Only the joint before this item can still change, since a list's earlier ones aren't held.
@@ -409,10 +400,10 @@ inline fn Writer.write_text(edit self, run: Str) {
   claim @is_sound() and @has_heard() and @input() == old @input() + run.bytes
 
   proof no_requests(@lists.depth())
-  proof none_lasts(@lists.depth())
+  proof no_breaks(@lists.depth())
   proof no_break_is_made_up(@first_depth(), @requests, @lists.depth())
   @settle_before_joint()
-  piece = @write_separator(run)
+  piece = @write_separator(@breaks.gap_before(run), run)
   @styles.begin(edit @draft)
   start = @draft.end()
   proof if @held_article is some(article) {
@@ -427,10 +418,12 @@ inline fn Writer.write_text(edit self, run: Str) {
 
   if @capital.is_made() { @write_capitalized(run) } else { @draft.add(run) }
   @record(
+    @requests,
     :text,
     proof_only(run.bytes),
     proof_only(Piece { ..piece, shown: @draft.written[start..] }),
   )
+  @forget_requests()
   @follow_word(start)
 }
 
@@ -448,13 +441,13 @@ fn Writer.settle_before_joint(edit self) {
 }
 
 // Writes the joint and the gap that come before some visible text, and returns them.
-fn Writer.write_separator(edit self, next: Str) -> ProofOnly<Piece> {
+fn Writer.write_separator(edit self, requested: Gap, next: Str) -> ProofOnly<Piece> {
   proved require @lists.has_joints_in(@draft) and (@has_text or not @lists.needs_joint())
   claim @lists.has_joints_in(@draft)
   claim result.separator == (old @lists).next_separator()
-  claim result.gap == (old self).gap_before(next)
+  claim result.gap == (old self).printed_gap(requested)
   claim @lists.depth() == @lists.started() == old @lists.depth() and not @lists.needs_joint()
-  claim @has_text and @gap is :nothing and @lasting == LastingBreaks.new()
+  claim @has_text
   claim @lists.depth() == 0 or @lists.follows_typed_comma() == (next.bytes.last() == ',')
   claim @draft.written == old @draft.written + result.separator + result.gap
   claim every at, joint in @lists.held_joints() {
@@ -468,7 +461,7 @@ fn Writer.write_separator(edit self, next: Str) -> ProofOnly<Piece> {
     }
   }
 
-  var wanted = @gap_for(next)
+  var wanted = requested
   if @lists.needs_joint() {
     @lists.write_joint(edit @draft)
     wanted = wanted.merge(:space)
@@ -478,44 +471,53 @@ fn Writer.write_separator(edit self, next: Str) -> ProofOnly<Piece> {
   gap = if @has_text { wanted.text } else { "" }
   @draft.add(gap)
   @has_text = true
-  @gap = :nothing
-  @lasting = LastingBreaks.new()
   proof_only(Piece { separator: (old @lists).next_separator(), gap, shown: "" })
 }
 
+// What was requested after the article is left waiting, for the text that comes next.
 fn Writer.write_waiting_article(edit self) {
   proved require @is_sound() and @has_heard() and @waiting_article is not none
   claim @is_sound() and @is_ready_for_text() and @input() == old @input()
-  claim @is_after_article() and not @lasting.has_list_end and @asked().article_depth is none
-  claim @asked().has_list_end == old @waiting_article?.is_before_list_end
-  claim strongest(@first_depth(), @requests) == old @gap
+  claim @is_after_article() and @asked().article_depth is none
+  claim @breaks.has_list_end == old @breaks.has_list_end
+  claim @asked().has_list_end == @breaks.has_list_end
+  claim strongest(@first_depth(), @requests) == old @breaks.strongest
 
   article = @waiting_article.take() else never
-  gap_after = replace(edit @gap, article.gap)
-  @requests = article.requests_before
   text = if article.capital.is_made() { "A" } else { "a" }
   @end_word()
   @settle_before_joint()
-  piece = @write_separator(text)
+  piece = @write_separator(article.breaks.strongest, text)
   @styles.begin_reserved(edit @draft)
   @draft.add(text)
   @styles.end_reserved(edit @draft)
-  @record(:article, proof_only([Code.article.byte]), proof_only(Piece { ..piece, shown: text }))
+  @record(
+    article.requests_before,
+    :article,
+    proof_only([Code.article.byte]),
+    proof_only(Piece { ..piece, shown: text }),
+  )
+  @requests = proof_only(after_article(article.requests_before, @requests))
   @settle_article(@draft.end())  // This article is the next word for any before it.
   @ledger = proof_only(@ledger.with_article_held())
   @held_article = HeldArticle { position: @draft.end() - 1 }
-  @gap = gap_after.merge(:space)
-  @requests = proof_only(after_article(article.requests_before, old @requests))
+  @breaks.request(:space, @lists.empty_depth())
 }
 
 // Adds the piece that has just been written to the ledger, which only takes one that keeps the
 // rules.
-fn Writer.record(edit self, kind: Kind, typed: ProofOnly<List<u8>>, piece: ProofOnly<Piece>) {
+fn Writer.record(
+  edit self,
+  requests: ProofOnly<List<u8>>,
+  kind: Kind,
+  typed: ProofOnly<List<u8>>,
+  piece: ProofOnly<Piece>,
+) {
   spec scrap = Scrap {
     follows: rules.last_kind(old @ledger.scraps),
     follows_comma: rules.ends_with_comma(old @ledger.scraps),
     depth: old @first_depth(),
-    requests: old @requests,
+    requests,
     kind,
     typed,
   }
@@ -523,6 +525,11 @@ fn Writer.record(edit self, kind: Kind, typed: ProofOnly<List<u8>>, piece: Proof
   proved require @ledger.can_take(scrap, piece)
 
   @ledger = proof_only(@ledger.with_piece(scrap, piece))
+}
+
+// Call this once all the requests have been written.
+inline fn Writer.forget_requests(edit self) {
+  @breaks = Breaks.new()
   @requests = proof_only([])
 }
 

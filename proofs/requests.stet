@@ -17,7 +17,7 @@ pub proof fn one_more_request(depth: Int, requests: [u8], byte: u8) {
 pub proof fn no_break_is_made_up(depth: Int, requests: [u8], open: Int) {
   claim if strongest(depth, requests) is :nothing {
     rules.lasting_break(depth, requests, open) is :nothing
-      and asked(depth, requests).space is :nothing
+      and asked(depth, requests).space is :unasked
   }
 
   if requests.last() is some(last) {
@@ -35,7 +35,6 @@ pub spec fn next_gap(gap: Gap, depth: Int, request: u8) -> Gap {
     :code(:line) => gap.merge(:line)
     :code(:paragraph) => gap.merge(:paragraph)
     :code(:item) if depth <= 0 => gap.merge(:space)
-    :code(:end_list) if depth > 0 => gap.loosened()
     else => gap
   }
 }

@@ -47,13 +47,12 @@ spec fn Writer.is_after_article(self) -> Bool { rules.last_kind(@ledger.scraps) 
 // Whether the state sums up the requests that are waiting for text.
 pub spec fn Writer.has_heard(self) -> Bool {
   are_requests(@requests)
-    and @nesting() == Asked { ..@asked(), has_list_end: false, space: :nothing }
+    and @nesting() == Asked { ..@asked(), has_list_end: false, space: :unasked }
     and @has_ended(rules.ending_in(@first_depth(), @requests))
-    and @whole_gap() == strongest(@first_depth(), @requests)
-    and @lasting.sums_up(@first_depth(), @requests)
+    and @all_breaks().sums_up(@first_depth(), @requests)
     and @knows_of_comma()
     and rules.last_kind(@ledger.scraps) == (if @has_text { Kind.text } else { Kind.end })
-    and if @waiting_article is some(article) { article.splits(@first_depth(), @requests, @gap) }
+    and if @waiting_article is some(article) { article.splits(@first_depth(), @requests, @breaks) }
 }
 
 // Whether the lists know if the last text ends with a comma, wherever a separator could follow it.
@@ -70,18 +69,21 @@ spec fn Writer.nesting(self) -> Asked {
   }
 }
 
-// The gap that there would be if the waiting article were dropped.
-spec fn Writer.whole_gap(self) -> Gap { @gap.merge(@waiting_article?.gap else :nothing) }
+// The breaks that there would be if the waiting article were dropped.
+spec fn Writer.all_breaks(self) -> Breaks {
+  if @waiting_article is some(article) { @breaks.after(article.breaks) } else { @breaks }
+}
 
-// Whether this article has the breaks from its own side of the requests.
-spec fn WaitingArticle.splits(self, depth: Int, requests: [u8], gap_after: Gap) -> Bool {
-  gap_before = strongest(depth, @requests_before)
+// Whether this article has the breaks from its own side of the requests, and `later` has the rest.
+spec fn WaitingArticle.splits(self, depth: Int, requests: [u8], later: Breaks) -> Bool {
+  after = after_article(@requests_before, requests)
   is_split(depth, @requests_before, requests)
     and asked(depth, requests).article_depth == Int(@list_depth)
-    and (@gap == gap_before or @gap == gap_before.loosened())
-    and @is_before_list_end
-      == asked(@list_depth, after_article(@requests_before, requests)).has_list_end
-    and gap_after == strongest(@list_depth, after_article(@requests_before, requests))
+    and @list_depth <= asked(depth, requests).depth
+    and @breaks.strongest == strongest(depth, @requests_before)
+    and @breaks.is_within(@list_depth)
+    and later.strongest == strongest(@list_depth, after)
+    and later.has_list_end == asked(@list_depth, after).has_list_end
 }
 
 // Whether the state has what a run of text needs to know, and no article has to come first.
@@ -91,7 +93,7 @@ spec fn Writer.is_ready_for_text(self) -> Bool {
     and @lists.depth() == all.depth
     and @lists.needs_joint() == all.has_new_item
     and @has_text == (rules.last_kind(@ledger.scraps) is not :end)
-    and @gap == strongest(@first_depth(), @requests)
+    and @breaks.strongest == strongest(@first_depth(), @requests)
       .merge(if rules.last_kind(@ledger.scraps) is :article { :space } else { :nothing })
     and @has_ended(rules.ending_in(@first_depth(), @requests))
     and not (@is_after_article() and (all.has_new_item or @held_article?.has_word == true))
@@ -110,9 +112,9 @@ spec fn Writer.agrees_on(self, run: Str) -> Bool {
       rules.strands_article(depth, rules.after_last_article(@requests), run.bytes)
     })
     and if rules.begins_with_closing_mark(run.bytes) {
-      @lasting.has_list_end == @asked().has_list_end
-        and (not @lasting.has_list_end
-          or @lasting.strongest() == rules.gap_before_mark(@first_depth(), @requests))
+      @breaks.has_list_end == @asked().has_list_end
+        and (not @breaks.has_list_end
+          or @breaks.lasting_gap() == rules.gap_before_mark(@first_depth(), @requests))
     }
 }
 
@@ -120,7 +122,7 @@ spec fn Writer.first_depth(self) -> Int { rules.depth_after(@ledger.scraps) }
 
 spec fn Writer.asked(self) -> Asked { asked(@first_depth(), @requests) }
 
-spec fn Writer.gap_before(self, next: Str) -> [u8] {
-  gap = if @lists.needs_joint() { @gap_for(next).merge(:space) } else { @gap_for(next) }
+spec fn Writer.printed_gap(self, requested: Gap) -> [u8] {
+  gap = if @lists.needs_joint() { requested.merge(:space) } else { requested }
   if @has_text { gap.text } else { "" }
 }
