@@ -130,7 +130,7 @@ pub spec fn Lists.next_separator(self) -> [u8] {
   if @open[@with_text].has_own_comma { ";" } else { "," }
 }
 
-pub fn Lists.write_joint(edit self, edit draft: Draft) {
+pub inline fn Lists.write_joint(edit self, edit draft: Draft) {
   require @needs_joint()
   proved require @has_joints_in(draft)
 

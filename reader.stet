@@ -102,6 +102,7 @@ fn Reader.write_ready(edit self) {
   claim @is_sound() and @goes_on_from(old self)
   claim @writer.input() == old @writer.input() + old @clauses.ready.bytes
 
+  if @clauses.ready.is_empty() { return }
   _ = @writer.read_block(@clauses.ready, stops_at_clause: false)
   @clauses.clear_ready()
 }

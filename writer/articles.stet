@@ -28,9 +28,10 @@ fn Writer.request_article(edit self) {
 
 // The requests on either side of a dropped article become neighbors.
 fn Writer.drop_waiting_article(edit self) {
-  article = @waiting_article.take() else return
+  article = @waiting_article else return
   @breaks.prepend(article.breaks)
   @capital.merge(article.capital)
+  @waiting_article = none
   @styles.end_reserved(edit @draft)
 }
 

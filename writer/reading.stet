@@ -60,7 +60,7 @@ fn Writer.read_request(edit self, byte: u8) {
   @requests = proof_only(@requests + [byte])
 }
 
-fn Writer.act_on(edit self, byte: u8) {
+inline fn Writer.act_on(edit self, byte: u8) {
   spec ends_word = next_gap(:nothing, old @lists.depth(), byte) is not :nothing
 
   proved require @is_sound() and not @is_after_article() and not rules.is_visible(byte)
@@ -91,7 +91,7 @@ fn Writer.act_on(edit self, byte: u8) {
   }
 }
 
-fn Writer.obey(edit self, code: Code) {
+inline fn Writer.obey(edit self, code: Code) {
   proved require @is_sound() and not @is_after_article()
 
   match code {

@@ -3,7 +3,7 @@
 part of writer
 
 // Writes the joint and the gap that come before some visible text, and returns them.
-fn Writer.write_separator(edit self, requested: Gap, next: Str) -> ProofOnly<Piece> {
+inline fn Writer.write_separator(edit self, requested: Gap, next: Str) -> ProofOnly<Piece> {
   proved require @lists.has_joints_in(@draft) and (@has_text or not @lists.needs_joint())
   claim @lists.has_joints_in(@draft)
   claim result.separator == (old @lists).next_separator()
