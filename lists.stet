@@ -134,9 +134,9 @@ pub inline fn Lists.write_joint(edit self, edit draft: Draft) {
   require @needs_joint()
   proved require @has_joints_in(draft)
 
+  has_mark = not @follows_typed_comma()
   if @open[@with_text].items >= 2 { @joints.pop_back() }  // The one before it stands.
   @levels = proof_only(@levels[..@joints.size] + [@with_text])
-  has_mark = not @follows_typed_comma()
   @joints.push_back(Joint { position: draft.end(), has_mark })
   if has_mark {
     if @open[@with_text].has_own_comma { draft.add(";") } else { draft.add(",") }

@@ -70,7 +70,7 @@ pub fn Writer.finish(edit self, edit out: Prose) {
   claim grow_alike(old @output(), @output(), old out.text, out.text)
   claim @input() == old @input() + [passage_end] and @requests == ""
 
-  proof gaps_are_right(@all_breaks(), @first_depth(), @requests)
+  proof gaps_are_right(@all_breaks(), @first_depth(), @requests, @lists.depth())
   @drop_waiting_article()
   @settle_everything()
   @styles.finish(edit @draft)

@@ -76,11 +76,11 @@ pub proof fn prepending_can_wait(earlier: Breaks, later: Breaks, byte: u8, befor
   claim later.then(byte, before).after(earlier) == later.after(earlier).then(byte, before)
 }
 
-pub proof fn gaps_are_right(breaks: Breaks, depth: Int, requests: [u8]) {
-  require breaks.sums_up(depth, requests)
+pub proof fn gaps_are_right(breaks: Breaks, depth: Int, requests: [u8], now: Size) {
+  require breaks.sums_up(depth, requests) and now == asked(depth, requests).depth
   claim breaks.strongest == rules.strongest(depth, requests)
   claim breaks.has_list_end == asked(depth, requests).has_list_end
-  claim breaks.is_within(asked(depth, requests).depth)
+  claim breaks.is_within(now)
   claim breaks.lasting_gap() == gap_before_mark(depth, requests)
   claim breaks.last_gap() == rules.gap_at_end(depth, requests)
 }

@@ -45,7 +45,7 @@ fn Writer.drop_stranded_article(edit self, run: Str) {
   }
 
   proof {
-    gaps_are_right(@all_breaks(), @first_depth(), @requests)
+    gaps_are_right(@all_breaks(), @first_depth(), @requests, @lists.depth())
     if @waiting_article is some(article) {
       split_is_at_last_article(@first_depth(), article.requests_before, @requests)
     }

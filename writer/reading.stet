@@ -45,7 +45,7 @@ fn Writer.read_request(edit self, byte: u8) {
   proof {
     one_more_request(@first_depth(), @requests, byte)
     one_more_break(@all_breaks(), @first_depth(), @requests, byte)
-    gaps_are_right(@all_breaks(), @first_depth(), @requests)
+    gaps_are_right(@all_breaks(), @first_depth(), @requests, @lists.depth())
     no_requests(@lists.depth())
     split_begins(@first_depth(), @requests)
     if @waiting_article is some(article) {
@@ -58,6 +58,12 @@ fn Writer.read_request(edit self, byte: u8) {
 
   @act_on(byte)
   @requests = proof_only(@requests + [byte])
+  prove @all_breaks() == (old @all_breaks()).then(byte, old @nesting())
+  prove old @nesting().depth == old @asked().depth
+    and old @nesting().empty_depth() == old @asked().empty_depth()
+  prove @all_breaks() == (old @all_breaks()).then(byte, old @asked())
+  prove @all_breaks().sums_up(@first_depth(), @requests)
+  prove if @waiting_article is some(article) { article.splits(@first_depth(), @requests, @breaks) }
 }
 
 inline fn Writer.act_on(edit self, byte: u8) {
