@@ -79,7 +79,7 @@ pub fn Draft.replace(edit self, position: Size, text: Str) {
   move_marks(edit @marks, position, text.size - 1)
 }
 
-// Puts text before the ASCII character at a position, and after any marks that are there.
+// Puts text before the ASCII character at a position, and after any style marks that are there.
 pub fn Draft.insert(edit self, position: Size, text: Str) {
   proved require @holds_ascii_at(position)
   claim @written == (old @written)[..position] + text.bytes + (old @written)[position..]

@@ -10,12 +10,12 @@ pub table Conjunction | plain: Str | serial: Str | with_semicolon: Str {
   one_of              | " or"      | ", or"      | "; or"
 }
 
-// The place between two items. Its mark is a comma, or a semicolon once an item of its list has a
-// comma of its own. It has no mark if the item before it ends with a typed comma.
-pub data Joint { position: Size, has_mark: Bool }
+// The place between two items. It has a comma, or a semicolon once an item of its list has a comma
+// of its own. It has no punctuation if the item before it ends with a typed comma.
+pub data Joint { position: Size, is_punctuated: Bool }
 
 pub fn Joint.size(self) -> Size {
-  if @has_mark { 1 } else { 0 }
+  if @is_punctuated { 1 } else { 0 }
 }
 
 // A list's last joint, and the text that it turns into.
@@ -27,7 +27,7 @@ type OpenList { conjunction: Conjunction, items: Size = 0, has_own_comma: Bool =
 fn OpenList.count_item(edit self) { @items = min(@items + 1, 3) }
 
 fn OpenList.last_separator(self, joint: Joint, serial_comma: Bool) -> Str {
-  if @items <= 2 or not joint.has_mark { return @conjunction.plain }
+  if @items <= 2 or not joint.is_punctuated { return @conjunction.plain }
   if @has_own_comma { return @conjunction.with_semicolon }
   if serial_comma { @conjunction.serial } else { @conjunction.plain }
 }
@@ -67,7 +67,7 @@ pub spec fn Lists.held_joints(self) -> [Joint] { @joints.items() }
 pub spec fn Lists.has_joints_in(self, draft: Draft) -> Bool {
   every joint in @held_joints() {
     draft.holds_ascii_at(joint.position)
-      and joint.has_mark == (draft.written[joint.position] is ',' | ';')
+      and joint.is_punctuated == (draft.written[joint.position] is ',' | ';')
   }
 }
 
@@ -121,7 +121,7 @@ pub spec fn Lists.is_ended_from(self, before: Lists) -> Bool {
 // Whether visible text would now begin an item that isn't the first of its list.
 pub fn Lists.needs_joint(self) -> Bool { @with_text < @open.size and @open[@with_text].items > 0 }
 
-// Whether the latest text was in a list and ends with a comma, so that a joint would get no mark.
+// Whether the latest text was in a list and ends with a comma, so that a joint would be left empty.
 pub fn Lists.follows_typed_comma(self) -> Bool { @typed_comma_depth > 0 }
 
 // What would now be written before visible text.
@@ -134,11 +134,11 @@ pub inline fn Lists.write_joint(edit self, edit draft: Draft) {
   require @needs_joint()
   proved require @has_joints_in(draft)
 
-  has_mark = not @follows_typed_comma()
+  is_punctuated = not @follows_typed_comma()
   if @open[@with_text].items >= 2 { @joints.pop_back() }  // The one before it stands.
   @levels = proof_only(@levels[..@joints.size] + [@with_text])
-  @joints.push_back(Joint { position: draft.end(), has_mark })
-  if has_mark {
+  @joints.push_back(Joint { position: draft.end(), is_punctuated })
+  if is_punctuated {
     if @open[@with_text].has_own_comma { draft.add(";") } else { draft.add(",") }
   }
 
@@ -176,8 +176,8 @@ pub fn Lists.has_possible_own_comma(self) -> Bool {
   0 < @typed_comma_depth == @with_text and not @open[@with_text - 1].has_own_comma
 }
 
-// Call this when they do. If the joint before the item is still held, and has a mark, returns the
-// position of that comma, which is to become a semicolon.
+// Call this when such a comma turns out to be its item's own. If the joint before the item is still
+// held, and has a comma, returns its position, for the caller to make it a semicolon.
 pub fn Lists.note_own_comma(edit self) -> Size? {
   require @has_possible_own_comma()
 
@@ -185,7 +185,7 @@ pub fn Lists.note_own_comma(edit self) -> Size? {
   list.has_own_comma = true
   if list.items < 2 { return none }
   joint = try @joints.last()
-  if joint.has_mark { joint.position } else { none }
+  if joint.is_punctuated { joint.position } else { none }
 }
 
 pub fn Lists.oldest_joint(self) -> Joint? {

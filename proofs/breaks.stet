@@ -38,6 +38,7 @@ pub spec fn Breaks.then(self, request: u8, before: Asked) -> Breaks {
   next
 }
 
+// What `prepend` makes of it.
 pub spec fn Breaks.after(self, earlier: Breaks) -> Breaks {
   var all = self
   all.prepend(earlier)
@@ -59,6 +60,8 @@ pub proof fn one_more_break(breaks: Breaks, depth: Int, requests: [u8], byte: u8
   } by {
     if byte == codes.Code.end_list.byte and before.depth > 0 {
       outer = min(open, before.depth - 1)
+
+      // Ending a list now leaves the same breaks as ending it later would.
       prove next.line_break(open) == breaks.line_break(outer)
     } else {
       gap = breaks.line_break(open)
@@ -76,6 +79,7 @@ pub proof fn prepending_can_wait(earlier: Breaks, later: Breaks, byte: u8, befor
   claim later.then(byte, before).after(earlier) == later.after(earlier).then(byte, before)
 }
 
+// `now` is how many lists are open after the requests.
 pub proof fn gaps_are_right(breaks: Breaks, depth: Int, requests: [u8], now: Size) {
   require breaks.sums_up(depth, requests) and now == asked(depth, requests).depth
   claim breaks.strongest == rules.strongest(depth, requests)

@@ -3,8 +3,8 @@
 
 part of writer
 
-// An article isn't written until visible text follows it, since an article alone would make an
-// empty list item count. This is what had been requested before it.
+// It has to wait, since an article alone would make an empty list item count. These are the breaks
+// and the capital from before it, so the writer's own are then the ones from after it.
 type WaitingArticle {
   breaks: Breaks,
   capital: Wish,

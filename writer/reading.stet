@@ -58,6 +58,8 @@ fn Writer.read_request(edit self, byte: u8) {
 
   @act_on(byte)
   @requests = proof_only(@requests + [byte])
+
+  // Taken together, the breaks on both sides of an article have heard just this one more request.
   prove @all_breaks() == (old @all_breaks()).then(byte, old @nesting())
   prove old @nesting().depth == old @asked().depth
     and old @nesting().empty_depth() == old @asked().empty_depth()

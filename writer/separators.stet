@@ -67,7 +67,7 @@ fn Writer.end_list(edit self) {
   spec levels = @lists.levels
   LastJoint { joint, text } = @lists.end() else return
   at = joint.position
-  if joint.has_mark { @draft.replace(at, text) } else { @draft.insert(at, text) }
+  if joint.is_punctuated { @draft.replace(at, text) } else { @draft.insert(at, text) }
   @ledger = proof_only(@ledger.with_separator(at, joint.size(), levels[levels.size - 1], text))
   if edit @held_article is some(article) { article.position += text.size - joint.size() }
 }
