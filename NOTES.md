@@ -23,7 +23,7 @@
 - A printed article ends the word before it, and a dropped one doesn't. If only punctuation comes between two articles, the first takes "a" as its word.
 - In choosing an article, invisible characters such as a soft hyphen are skipped, and all hyphens (-, U+2010, U+2011) are alike, as are ' and ’.
 - A whole-word exception also matches before a hyphen or an apostrophe. The longest match wins, and a whole word beats a prefix of the same length. An entry that isn't one word, or is listed for both articles, is refused. Spaces around an entry's word are ignored, and so is the dot that tells Turkish i from ı.
-- An item is empty if it has no visible text. Unless it's trailing, the breaks, styles and capitals that it asks for still apply.
+- The breaks, styles and capitals that an empty item asks for still apply, unless it's trailing.
 - Each list has its own trailing empty items, even an inner one whose outer list goes on, and all the items of a list with no text are trailing.
 - A joining comma isn't the closing mark that drops a trailing item's break, since the break comes after it. An article that's printed before the mark keeps the break too.
 - Text between a list's start and its first item code is an item.
